@@ -1,0 +1,4 @@
+// Tracks an estate's creditor windows and disclaimer deadlines, works out who takes what, and runs
+// the firm's reminders ahead of each deadline.
+
+pub module
