@@ -2,3 +2,10 @@
 // the firm's reminders ahead of each deadline.
 
 pub module
+
+import ./src/deadlines
+
+pub type Count = deadlines.Count
+
+pub type Period = deadlines.Period
+pub type Window = deadlines.Window

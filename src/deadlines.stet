@@ -1,0 +1,42 @@
+// The calendar rules. A deadline is the last day on which something may still be done.
+
+import time { Date }
+
+pub type Count = Int where it >= 1
+
+// How long creditors have after a notice. The day of the notice isn't counted.
+pub type Period = months(Count) | days(Count)
+
+// The days on which creditors may present claims, including both ends.
+pub data Window { opens: Date, closes: Date }
+
+// Returns none if the deadline would fall after the year 9999, where Date ends.
+pub fn disclaimer_deadline(died: Date) -> Date? {
+  claim (result is none) == (died.year == 9999 and died.month > 3)
+  claim if result is some(deadline) { is_months_after(deadline, died, 9) and died < deadline }
+
+  died.plus_months(9)
+}
+
+// Returns none if the window would close after the year 9999.
+pub fn creditor_window(noticed: Date, period: Period) -> Window? {
+  claim if result is some(window) {
+    window.opens == noticed and match period {
+      :months(count) => is_months_after(window.closes, noticed, count)
+      :days(count) => window.closes.day_number() == noticed.day_number() + count
+    }
+  }
+
+  closes = match period {
+    :months(count) => noticed.plus_months(count)
+    :days(count) => noticed.plus_days(count)
+  }
+
+  Window { opens: noticed, closes: try closes }
+}
+
+// True if `later` is the same day that many months on, or the last day of a month that lacks it.
+pub spec fn is_months_after(later: Date, start: Date, months: Int) -> Bool {
+  (later.year - start.year) * 12 + later.month - start.month == months
+    and later.day == min(start.day, time.days_in_month(later.year, later.month))
+}
