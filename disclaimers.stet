@@ -4,8 +4,11 @@
 pub module
 
 import ./src/deadlines
+import ./src/fractions
 
 pub type Count = deadlines.Count
-
 pub type Period = deadlines.Period
 pub type Window = deadlines.Window
+
+pub type Denominator = fractions.Denominator
+pub type Fraction = fractions.Fraction

@@ -1,0 +1,56 @@
+// Exact fractions. Their parts have no size limit, since each generation multiplies a denominator.
+
+import big { Nat }
+
+pub type Denominator = u64 where it >= 1
+
+// A fraction that's zero or more. It's kept in lowest terms, so equal amounts compare as equal.
+pub type Fraction { pub readonly numerator: Nat, pub readonly denominator: Nat }
+  claim @denominator.value() > 0
+
+// Prints as "3/8", or as "1" if it's a whole number.
+pub Fraction is Shown {
+  fn text(self) -> Text {
+    if @denominator == Nat.from_u64(1) { "{@numerator}" } else { "{@numerator}/{@denominator}" }
+  }
+}
+
+pub fn Fraction.new(numerator: u64, denominator: Denominator) -> Fraction {
+  claim result.is_ratio(numerator, denominator)
+
+  reduced(Nat.from_u64(numerator), Nat.from_u64(denominator))
+}
+
+pub fn Fraction.plus(self, other: Fraction) -> Fraction {
+  numerator = @numerator.mul(other.denominator).add(other.numerator.mul(@denominator))
+  reduced(numerator, @denominator.mul(other.denominator))
+}
+
+// Returns part / whole in lowest terms.
+pub fn reduced(part: Nat, whole: Nat) -> Fraction {
+  require not whole.is_zero()
+  claim result.is_ratio(part.value(), whole.value())
+
+  common = part.gcd(whole)
+  Fraction { numerator: divided(part, common), denominator: divided(whole, common) }
+}
+
+// Divides by a number that's known to leave no remainder.
+pub fn divided(dividend: Nat, divisor: Nat) -> Nat {
+  claim divisor.value() > 0 and result.value() * divisor.value() == dividend.value()
+
+  division = dividend.div_rem(divisor) else panic("the divisor is never zero")
+  if not division.remainder.is_zero() { panic("the divisor is always a factor") }
+  division.quotient
+}
+
+// Returns the least number that `amount` can be multiplied by to make it a multiple of `divisor`.
+pub fn missing_factor(amount: Nat, divisor: Nat) -> Nat {
+  claim if divisor.value() > 0 { result.value() > 0 }
+
+  divided(divisor, amount.gcd(divisor))
+}
+
+pub spec fn Fraction.is_ratio(self, part: Int, whole: Int) -> Bool {
+  @numerator.value() * whole == part * @denominator.value()
+}
