@@ -4,7 +4,9 @@
 pub module
 
 import ./src/deadlines
+import ./src/family
 import ./src/fractions
+import ./src/refusals
 
 pub type Count = deadlines.Count
 pub type Period = deadlines.Period
@@ -12,3 +14,6 @@ pub type Window = deadlines.Window
 
 pub type Denominator = fractions.Denominator
 pub type Fraction = fractions.Fraction
+
+pub type Heir = family.Heir
+pub type Refusal = refusals.Refusal
