@@ -6,6 +6,7 @@ pub module
 import ./src/deadlines
 import ./src/family
 import ./src/fractions
+import ./src/gifts
 import ./src/refusals
 
 pub type Count = deadlines.Count
@@ -16,4 +17,5 @@ pub type Denominator = fractions.Denominator
 pub type Fraction = fractions.Fraction
 
 pub type Heir = family.Heir
+pub type Gift = gifts.Gift
 pub type Refusal = refusals.Refusal

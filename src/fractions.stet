@@ -26,6 +26,11 @@ pub fn Fraction.plus(self, other: Fraction) -> Fraction {
   reduced(numerator, @denominator.mul(other.denominator))
 }
 
+// Returns one of `count` equal portions.
+pub fn Fraction.split(self, count: Denominator) -> Fraction {
+  reduced(@numerator, @denominator.mul(Nat.from_u64(count)))
+}
+
 // Returns part / whole in lowest terms.
 pub fn reduced(part: Nat, whole: Nat) -> Fraction {
   require not whole.is_zero()

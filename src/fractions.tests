@@ -16,6 +16,8 @@ test "sums are exact, even past 64 bits" {
   expect "{sum}" == "2199023255553/1208925819615728686333952"
 }
 
+expect Fraction(2, 3).split(4) == Fraction(1, 6)
+
 test "only the missing part of a divisor is needed" {
   expect missing_factor(Nat.from_u64(10), Nat.from_u64(4)) == Nat.from_u64(2)
   expect missing_factor(Nat.from_u64(12), Nat.from_u64(4)) == Nat.from_u64(1)

@@ -1,11 +1,19 @@
+import ./fractions { Fraction }
+
 // Why an entry was refused. A refused entry changes nothing.
-pub type Refusal = unknown_heir(Text) | duplicate_heir(Text)
+pub type Refusal =
+  | unknown_heir(Text)
+  | duplicate_heir(Text)
+  | empty_gift(Size)  // This holds the gift's index.
+  | wrong_total(Fraction)
 
 pub Refusal is Shown {
   fn text(self) -> Text {
     match self {
       :unknown_heir(name) => "{name} hasn't been entered as an heir"
       :duplicate_heir(name) => "{name} is listed twice"
+      :empty_gift(index) => "gift {index + 1} needs a taker, and a share above zero"
+      :wrong_total(total) => "the gifts add up to {total} of the estate, and not to all of it"
     }
   }
 }
