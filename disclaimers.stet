@@ -4,6 +4,7 @@
 pub module
 
 import ./src/deadlines
+import ./src/division
 import ./src/family
 import ./src/fractions
 import ./src/gifts
@@ -18,4 +19,6 @@ pub type Fraction = fractions.Fraction
 
 pub type Heir = family.Heir
 pub type Gift = gifts.Gift
+pub type Share = division.Share
+pub type Taker = division.Taker
 pub type Refusal = refusals.Refusal
