@@ -5,6 +5,7 @@ pub module
 
 import ./src/deadlines
 import ./src/division
+import ./src/estate
 import ./src/family
 import ./src/fractions
 import ./src/gifts
@@ -17,6 +18,7 @@ pub type Window = deadlines.Window
 pub type Denominator = fractions.Denominator
 pub type Fraction = fractions.Fraction
 
+pub type Estate = estate.Estate
 pub type Heir = family.Heir
 pub type Gift = gifts.Gift
 pub type Share = division.Share

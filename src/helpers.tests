@@ -1,3 +1,30 @@
 import time { Date }
+import ./estate { Estate }
+import ./family { Heir }
+import ./fractions { Fraction }
+import ./gifts { Gift }
 
 pub fn date(text: Str) -> Date { Date.parse(text) else panic("{text} isn't a date") }
+
+// Half goes to Sam, and half to Ann and Bo. Cal and Dee are Ann's children. The deadline for
+// disclaimers is 2027-02-28.
+pub fn sample_estate(name: Str = "Okafor") -> Estate {
+  heirs = [
+    Heir { name: "Sam" },
+    Heir { name: "Ann" },
+    Heir { name: "Bo" },
+    Heir { name: "Cal", parents: ["Ann"] },
+    Heir { name: "Dee", parents: ["Ann"] },
+  ]
+
+  will = [
+    Gift { share: Fraction(1, 2), takers: ["Sam"] },
+    Gift { share: Fraction(1, 2), takers: ["Ann", "Bo"] },
+  ]
+
+  Estate(name, date("2026-05-31"), heirs, will)
+}
+
+pub fn describe_shares(estate: Estate) -> Text {
+  estate.shares().map(share => "{share.taker} {share.fraction}").join(", ")
+}

@@ -6,6 +6,7 @@ pub type Refusal =
   | duplicate_heir(Text)
   | empty_gift(Size)  // This holds the gift's index.
   | wrong_total(Fraction)
+  | past_year_9999
 
 pub Refusal is Shown {
   fn text(self) -> Text {
@@ -14,6 +15,7 @@ pub Refusal is Shown {
       :duplicate_heir(name) => "{name} is listed twice"
       :empty_gift(index) => "gift {index + 1} needs a taker, and a share above zero"
       :wrong_total(total) => "the gifts add up to {total} of the estate, and not to all of it"
+      :past_year_9999 => "the deadline would fall after the year 9999"
     }
   }
 }
