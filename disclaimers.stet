@@ -21,6 +21,8 @@ pub type Fraction = fractions.Fraction
 pub type Estate = estate.Estate
 pub type Heir = family.Heir
 pub type Gift = gifts.Gift
+pub type Timing = estate.Timing
+pub type Standing = estate.Standing
 pub type Share = division.Share
 pub type Taker = division.Taker
 pub type Refusal = refusals.Refusal

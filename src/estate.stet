@@ -7,6 +7,11 @@ import ./family { Family, Heir }
 import ./gifts { CheckedGift, Gift }
 import ./refusals { Refusal }
 
+pub type Timing = timely | late
+
+// An heir who is `:eligible` or `:disclaimed_late` takes whatever comes to them.
+pub type Standing = eligible | predeceased | disclaimed(Date) | disclaimed_late(Date)
+
 pub type Estate {
   pub readonly name: Text,
   pub readonly died: Date,
@@ -15,6 +20,8 @@ pub type Estate {
   family: Family,
   gifts: List<CheckedGift>,
   predeceased: Set<Text> = Set(),
+  // Each heir's earliest disclaimer, so that a later one can't undo it.
+  disclaimers: Map<Text, Date> = Map(),
 }
   claim deadlines.is_months_after(@disclaimer_deadline, @died, 9)
 
@@ -44,6 +51,29 @@ pub fn Estate.record_predeceased(edit self, heir: Str) fails Refusal {
   _ = @predeceased.add(heir)
 }
 
+// Records a disclaimer, and says whether it was in time. That depends on the date that it bears,
+// and not on when it's entered.
+pub fn Estate.disclaim(edit self, heir: Str, dated: Date) -> Timing fails Refusal {
+  claim fails == (not @family.has(heir) or @predeceased.has(heir) or dated < @died)
+  claim if fails { identical(self, old self) }
+  claim if succeeds { (result == :timely) == (dated <= @disclaimer_deadline) }
+  claim every anyone: Text {
+    is_this_one = succeeds and anyone == heir and dated <= @disclaimer_deadline
+    @is_passed_over(anyone) == ((old self).is_passed_over(anyone) or is_this_one)
+  }
+
+  if @standing(heir) is :predeceased { fail Refusal.heir_predeceased(heir) }
+  if dated < @died { fail Refusal.before_death(dated) }
+  edit earliest = @disclaimers.get_or_insert(heir, dated)
+  if dated < earliest { earliest = dated }
+  @timing(dated)
+}
+
+pub fn Estate.standing(self, heir: Str) -> Standing fails Refusal {
+  _ = @family.position_of(heir)
+  @known_standing(heir)
+}
+
 // Returns who takes what as things stand, in the order that the heirs were entered. Heirs who take
 // nothing are left out.
 pub fn Estate.shares(self) -> List<Share> {
@@ -55,4 +85,19 @@ pub fn Estate.shares(self) -> List<Share> {
   division.divide(@family, @gifts, @family.names().map(heir => @is_passed_over(heir)))
 }
 
-fn Estate.is_passed_over(self, heir: Str) -> Bool { @predeceased.has(heir) }
+fn Estate.timing(self, dated: Date) -> Timing {
+  if dated <= @disclaimer_deadline { :timely } else { :late }
+}
+
+fn Estate.known_standing(self, heir: Str) -> Standing {
+  if @predeceased.has(heir) { return :predeceased }
+  dated = @disclaimers.get(heir) else return :eligible
+  match @timing(dated) {
+    :timely => :disclaimed(dated)
+    :late => :disclaimed_late(dated)
+  }
+}
+
+fn Estate.is_passed_over(self, heir: Str) -> Bool {
+  @known_standing(heir) is :predeceased | :disclaimed(_)
+}

@@ -27,3 +27,45 @@ test "a descendant who is found later reopens a line" {
   estate.add_heir(Heir { name: "Eve", parents: ["Bo"] })
   expect describe_shares(estate) == "Sam 1/2, Ann 1/4, Eve 1/4"
 }
+
+test "a disclaimer is timely from the day of the death to the day of the deadline" {
+  var estate = sample_estate()
+  dated = date(each("2026-05-31", "2026-12-01", "2027-02-28"))
+  expect estate.disclaim("Ann", dated) == :timely
+  expect estate.standing("Ann") == :disclaimed(dated)
+  expect describe_shares(estate) == "Sam 1/2, Bo 1/4, Cal 1/8, Dee 1/8"
+}
+
+test "a late disclaimer is recorded, and changes no share" {
+  var estate = sample_estate()
+  dated = date(each("2027-03-01", "2028-01-01", "9999-12-31"))
+  expect estate.disclaim("Ann", dated) == :late
+  expect estate.standing("Ann") == :disclaimed_late(dated)
+  expect estate.shares() == sample_estate().shares()
+}
+
+test "an heir's earliest disclaimer counts, whichever is entered first" {
+  var estate = sample_estate()
+  (timely, late) = (date("2027-01-05"), date("2027-03-05"))
+  for dated in each([timely, late], [late, timely]) { _ = estate.disclaim("Bo", dated) }
+  expect estate.standing("Bo") == :disclaimed(timely)
+  expect describe_shares(estate) == "Sam 1/2, Ann 1/2"
+}
+
+test "a descendant may disclaim before anything has come to them" {
+  var estate = sample_estate()
+  _ = estate.disclaim("Cal", date("2026-07-01"))
+  expect estate.shares() == sample_estate().shares()
+
+  _ = estate.disclaim("Ann", date("2026-08-01"))
+  expect describe_shares(estate) == "Sam 1/2, Bo 1/4, Dee 1/4"
+}
+
+test "an impossible disclaimer is refused" {
+  var estate = sample_estate()
+  estate.record_predeceased("Bo")
+  expect estate.disclaim("Anne", date("2026-07-01")) fails :unknown_heir("Anne")
+  expect estate.disclaim("Bo", date("2026-07-01")) fails :heir_predeceased("Bo")
+  expect estate.disclaim("Ann", date("2026-05-30")) fails :before_death(_)
+  expect estate.standing("Ann") == :eligible and estate.standing("Bo") == :predeceased
+}

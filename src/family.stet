@@ -44,6 +44,8 @@ pub fn Family.size(self) -> Size { @people.by_id.size() }
 // Returns everyone's name, by position.
 pub fn Family.names(self) -> List<Text> { @people.by_id.values.map(person => person.name) }
 
+pub fn Family.has(self, name: Str) -> Bool { @people.find(name) is not none }
+
 pub fn Family.position_of(self, name: Str) -> Size {
   claim if succeeds { result < @size() }
 

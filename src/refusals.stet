@@ -1,3 +1,4 @@
+import time { Date }
 import ./fractions { Fraction }
 
 // Why an entry was refused. A refused entry changes nothing.
@@ -6,6 +7,8 @@ pub type Refusal =
   | duplicate_heir(Text)
   | empty_gift(Size)  // This holds the gift's index.
   | wrong_total(Fraction)
+  | heir_predeceased(Text)
+  | before_death(Date)
   | past_year_9999
 
 pub Refusal is Shown {
@@ -15,6 +18,8 @@ pub Refusal is Shown {
       :duplicate_heir(name) => "{name} is listed twice"
       :empty_gift(index) => "gift {index + 1} needs a taker, and a share above zero"
       :wrong_total(total) => "the gifts add up to {total} of the estate, and not to all of it"
+      :heir_predeceased(name) => "{name} died before the decedent, and so can't disclaim"
+      :before_death(date) => "{date} is before the date of death"
       :past_year_9999 => "the deadline would fall after the year 9999"
     }
   }

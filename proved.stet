@@ -1,0 +1,23 @@
+// The rules that compare one course of events with another. Each function makes the real calls, and
+// is proved to return true. Nothing imports this file.
+
+import time { Date }
+import ./src/estate { Estate }
+
+pub fn late_disclaimer_changes_no_share(before: Estate, heir: Str, dated: Date) -> Bool {
+  claim if dated > before.disclaimer_deadline { result }
+
+  var after = copy before
+  _ = after.disclaim(heir, dated) catch _ {}
+  after.shares() == before.shares()
+}
+
+// This fails only if the disclaimer is refused, and `Estate.disclaim` says when that is.
+pub fn timely_disclaimer_is_like_dying_first(before: Estate, heir: Str, dated: Date) -> Bool {
+  claim if succeeds and dated <= before.disclaimer_deadline { result }
+
+  var disclaimed = copy before, predeceased = copy before
+  _ = disclaimed.disclaim(heir, dated)
+  predeceased.record_predeceased(heir) catch _ { return false }
+  disclaimed.shares() == predeceased.shares()
+}
