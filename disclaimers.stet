@@ -14,6 +14,8 @@ import ./src/refusals
 pub type Count = deadlines.Count
 pub type Period = deadlines.Period
 pub type Window = deadlines.Window
+pub type Subject = deadlines.Subject
+pub type Deadline = deadlines.Deadline
 
 pub type Denominator = fractions.Denominator
 pub type Fraction = fractions.Fraction

@@ -10,6 +10,20 @@ pub type Period = months(Count) | days(Count)
 // The days on which creditors may present claims, including both ends.
 pub data Window { opens: Date, closes: Date }
 
+// What a deadline is for. Each case holds the name of its heir or its notice.
+pub type Subject = disclaimer(Text) | creditor_window(Text)
+
+pub data Deadline { subject: Subject, date: Date }
+
+pub Deadline is Shown {
+  fn text(self) -> Text {
+    match @subject {
+      :disclaimer(heir) => "{heir} may disclaim until {@date}"
+      :creditor_window(notice) => "the creditor window ({notice}) closes on {@date}"
+    }
+  }
+}
+
 // Returns none if the deadline would fall after the year 9999, where Date ends.
 pub fn disclaimer_deadline(died: Date) -> Date? {
   claim (result is none) == (died.year == 9999 and died.month > 3)

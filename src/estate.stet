@@ -1,7 +1,7 @@
 // One estate's record: the death, the heirs and their gifts, and what has happened since.
 
 import time { Date }
-import ./deadlines
+import ./deadlines { Deadline, Period, Window }
 import ./division { Share }
 import ./family { Family, Heir }
 import ./gifts { CheckedGift, Gift }
@@ -22,6 +22,8 @@ pub type Estate {
   predeceased: Set<Text> = Set(),
   // Each heir's earliest disclaimer, so that a later one can't undo it.
   disclaimers: Map<Text, Date> = Map(),
+  // Each creditor window, by the name of the notice that opened it.
+  pub readonly windows: Map<Text, Window> = Map(),
 }
   claim deadlines.is_months_after(@disclaimer_deadline, @died, 9)
 
@@ -67,6 +69,34 @@ pub fn Estate.disclaim(edit self, heir: Str, dated: Date) -> Timing fails Refusa
   edit earliest = @disclaimers.get_or_insert(heir, dated)
   if dated < earliest { earliest = dated }
   @timing(dated)
+}
+
+// Records a notice to creditors, and returns the window that it opens. An estate may have several,
+// such as one that's published and one that's mailed, and each needs a name of its own.
+pub fn Estate.add_notice(edit self, notice: Str, dated: Date, period: Period) -> Window
+    fails Refusal {
+  claim if fails { identical(self, old self) } else { @windows.get(notice) == result }
+  claim if succeeds { deadlines.creditor_window(dated, period) == result }
+
+  if @windows.has(notice) { fail Refusal.duplicate_notice(notice) }
+  if dated < @died { fail Refusal.before_death(dated) }
+  window = deadlines.creditor_window(dated, period) else fail Refusal.past_year_9999
+  @windows[notice] = window
+  window
+}
+
+// Returns the close of each creditor window, and the deadline of each heir who hasn't died first or
+// disclaimed in time. They're in order of date, and include those that have passed.
+pub fn Estate.deadlines(self) -> List<Deadline> {
+  windows = @windows.map((notice, window) => Deadline {
+    subject: :creditor_window(notice),
+    date: window.closes,
+  })
+
+  // A descendant with no share yet is listed too, since a parent could disclaim on the last day.
+  undecided = @family.names().filter(heir => not @is_passed_over(heir))
+  heirs = undecided.map(heir => Deadline { subject: :disclaimer(heir), date: @disclaimer_deadline })
+  (windows + heirs).sorted_by(deadline => deadline.date)
 }
 
 pub fn Estate.standing(self, heir: Str) -> Standing fails Refusal {

@@ -69,3 +69,37 @@ test "an impossible disclaimer is refused" {
   expect estate.disclaim("Ann", date("2026-05-30")) fails :before_death(_)
   expect estate.standing("Ann") == :eligible and estate.standing("Bo") == :predeceased
 }
+
+test "each notice opens a window of its own" {
+  var estate = sample_estate()
+  published = estate.add_notice("published", date("2026-07-31"), :months(4))
+  mailed = estate.add_notice("mailed", date("2026-05-31"), :days(60))
+  expect published == Window { opens: date("2026-07-31"), closes: date("2026-11-30") }
+  expect mailed == Window { opens: date("2026-05-31"), closes: date("2026-07-30") }
+  expect estate.windows == Map.of_pairs([("published", published), ("mailed", mailed)])
+}
+
+test "an impossible or repeated notice is refused" {
+  var estate = sample_estate()
+  _ = estate.add_notice("published", date("2026-07-31"), :months(4))
+  expect estate.add_notice("published", date("2026-08-07"), :months(4)) fails :duplicate_notice(_)
+  expect estate.add_notice("early", date("2026-05-30"), :months(4)) fails :before_death(_)
+  expect estate.add_notice("far", date("9999-12-31"), :days(1)) fails :past_year_9999
+  expect estate.windows.size == 1
+}
+
+test "deadlines are listed by date, without the heirs who have nothing to decide" {
+  var estate = sample_estate()
+  _ = estate.add_notice("mailed", date("2027-02-01"), :days(60))
+  _ = estate.add_notice("published", date("2026-07-31"), :months(4))
+  estate.record_predeceased("Bo")
+  _ = estate.disclaim("Cal", date("2026-09-01"))
+
+  expect estate.deadlines().map(deadline => "{deadline}") == [
+    "the creditor window (published) closes on 2026-11-30",
+    "Sam may disclaim until 2027-02-28",
+    "Ann may disclaim until 2027-02-28",
+    "Dee may disclaim until 2027-02-28",
+    "the creditor window (mailed) closes on 2027-04-02",
+  ]
+}

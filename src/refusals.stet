@@ -8,6 +8,7 @@ pub type Refusal =
   | empty_gift(Size)  // This holds the gift's index.
   | wrong_total(Fraction)
   | heir_predeceased(Text)
+  | duplicate_notice(Text)
   | before_death(Date)
   | past_year_9999
 
@@ -19,6 +20,7 @@ pub Refusal is Shown {
       :empty_gift(index) => "gift {index + 1} needs a taker, and a share above zero"
       :wrong_total(total) => "the gifts add up to {total} of the estate, and not to all of it"
       :heir_predeceased(name) => "{name} died before the decedent, and so can't disclaim"
+      :duplicate_notice(name) => "there's already a notice called {name}"
       :before_death(date) => "{date} is before the date of death"
       :past_year_9999 => "the deadline would fall after the year 9999"
     }
