@@ -9,6 +9,7 @@ import ./src/estate
 import ./src/family
 import ./src/fractions
 import ./src/gifts
+import ./src/history
 import ./src/refusals
 
 pub type Count = deadlines.Count
@@ -28,3 +29,5 @@ pub type Standing = estate.Standing
 pub type Share = division.Share
 pub type Taker = division.Taker
 pub type Refusal = refusals.Refusal
+
+pub type History = history.History

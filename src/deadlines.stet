@@ -1,5 +1,6 @@
 // The calendar rules. A deadline is the last day on which something may still be done.
 
+import json { Json }
 import time { Date }
 
 pub type Count = Int where it >= 1
@@ -13,7 +14,7 @@ pub data Window { opens: Date, closes: Date }
 // What a deadline is for. Each case holds the name of its heir or its notice.
 pub type Subject = disclaimer(Text) | creditor_window(Text)
 
-pub data Deadline { subject: Subject, date: Date }
+pub data Deadline is Json { subject: Subject, date: Date }
 
 pub Deadline is Shown {
   fn text(self) -> Text {

@@ -1,0 +1,35 @@
+// Which reminders have gone out, and so which are due.
+
+import json { Json }
+import time { Date }
+import ./deadlines { Deadline }
+
+// Names one handler's reminders about one deadline.
+pub data Series { estate: Text, deadline: Deadline, handler: Text }
+
+// Save this between runs of the program, or each run will repeat the latest reminders. One History
+// can serve many estates, as long as their names differ.
+pub type History { last_sent: Map<Series, Date> }
+
+pub History is Json { is_saved = true }
+
+pub fn History.new() -> History { History { last_sent: Map() } }
+
+// A reminder falls due on each of the days that `days_before` counts back from the deadline, and
+// stays due until one is sent. If several were missed, one makes up for them all.
+pub fn is_due(history: History, series: Series, days_before: [Size], today: Date) -> Bool {
+  claim if today > series.deadline.date { not result }
+  claim if history.last_sent.get(series) is some(sent) and today <= sent { not result }
+
+  if today > series.deadline.date { return false }
+  last_sent = history.last_sent.get(series)
+  days_before.any(lead => {
+    due_day = series.deadline.date.day_number() - lead
+    is_covered = last_sent is some(sent) and sent.day_number() >= due_day
+    today.day_number() >= due_day and not is_covered
+  })
+}
+
+pub fn record_sent(edit history: History, take series: Series, today: Date) {
+  history.last_sent[series] = today
+}

@@ -1,0 +1,40 @@
+import ./helpers { date }
+
+fn sample_series() -> Series {
+  deadline = Deadline { subject: :disclaimer("Ann"), date: date("2027-03-31") }
+  Series { estate: "Okafor", deadline, handler: "email" }
+}
+
+// Checks twice a day from `first` until well after the deadline, and returns when it sent.
+fn days_sent(days_before: [Size], first: Str) -> Text {
+  var history = History(), sent = List<Text>()
+  for today in date(first).through(date("2027-04-30")) {
+    for _ in 0..2 {
+      if not is_due(history, sample_series(), days_before, today) { continue }
+      record_sent(edit history, sample_series(), today)
+      sent.push("{today}")
+    }
+  }
+
+  sent.join(" ")
+}
+
+test days_sent {
+  [30, 7, 0], "2027-01-01" => "2027-03-01 2027-03-24 2027-03-31"
+  [1, 7, 7], "2027-01-01"  => "2027-03-24 2027-03-30"
+  [30, 7, 1], "2027-03-26" => "2027-03-26 2027-03-30"
+  [30, 7, 1], "2027-03-31" => "2027-03-31"
+  [30, 7, 0], "2027-04-01" => ""
+  [1 << 56], "2027-01-01"  => "2027-01-01"
+}
+
+test "a saved history still knows what was sent" {
+  var history = History()
+  today = date("2027-03-24")
+  record_sent(edit history, sample_series(), today)
+
+  saved = json.encode(history)
+  expect not is_due(json.decode<History>(saved), sample_series(), [7], today)
+  expect is_due(history, Series { ..sample_series(), handler: "calendar" }, [7], today)
+  expect json.decode<History>("\{}") fails json.Error { .. }
+}
