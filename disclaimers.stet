@@ -3,6 +3,8 @@
 
 pub module
 
+part reminders
+
 import ./src/deadlines
 import ./src/division
 import ./src/estate

@@ -11,6 +11,8 @@ pub type Refusal =
   | duplicate_notice(Text)
   | before_death(Date)
   | past_year_9999
+  | duplicate_handler(Text)
+  | no_reminder_days(Text)
 
 pub Refusal is Shown {
   fn text(self) -> Text {
@@ -23,6 +25,8 @@ pub Refusal is Shown {
       :duplicate_notice(name) => "there's already a notice called {name}"
       :before_death(date) => "{date} is before the date of death"
       :past_year_9999 => "the deadline would fall after the year 9999"
+      :duplicate_handler(name) => "there's already a handler called {name}"
+      :no_reminder_days(name) => "the handler {name} has no days to run on"
     }
   }
 }

@@ -1,0 +1,101 @@
+// Holds the firm's reminder handlers, and runs the ones that are due.
+
+part of disclaimers
+
+import error
+import runs
+import tasks
+import time { Date }
+import zone { Zone }
+import ./src/history { Series }
+
+// `days_left` is 0 on the day of the deadline.
+pub data Reminder { estate: Text, deadline: Deadline, days_left: Size }
+
+pub Reminder is Shown {
+  fn text(self) -> Text {
+    "{@estate}: {@deadline} ({@days_left.with_noun("day", "days")} left)"
+  }
+}
+
+// A handler fails to have its reminder tried again.
+pub type Handler = later fn(Reminder) fails error.Error
+
+// A handler is `:interrupted` if its deadline passes while it waits, or the caller is canceled.
+pub type Outcome = sent | failed(error.Error) | interrupted
+
+pub data Attempt { handler: Text, reminder: Reminder, outcome: Outcome }
+
+type Registration { name: Text, days_before: List<Size>, handler: Handler }
+
+pub type Scheduler { time_zone: Zone, registrations: List<Registration> = [] }
+
+// Lends `work` a scheduler, whose handlers last until `work` ends. A deadline passes at the end of
+// its day in `time_zone`.
+pub fn with_scheduler<R: Owned, E>(
+  time_zone: Zone,
+  work: scope fn(edit Scheduler) -> R fails E,
+) -> R fails E {
+  runs.keeping(() => {
+    var scheduler = Scheduler { time_zone }
+    work(edit scheduler)
+  })
+}
+
+// Has `handler` run that many days before each deadline, once for each number in `days_before`. A
+// History knows the handler by `name`, so keep that the same from one run to the next.
+pub fn Scheduler.register(edit self, name: Str, days_before: [Size], take handler: Handler)
+    fails Refusal {
+  if days_before.is_empty() { fail Refusal.no_reminder_days(name) }
+  if @registrations.any(other => other.name == name) { fail Refusal.duplicate_handler(name) }
+  @registrations.push(Registration { name, days_before, handler })
+}
+
+// Runs each reminder that's due, the nearest deadline first, and returns how each went. One that
+// isn't sent stays due, so the next call tries it again, unless its deadline has passed.
+pub fn Scheduler.run_due(self, estate: Estate, edit sent: History) -> List<Attempt>
+    uses Clock, tasks {
+  var attempts = List<Attempt>()
+  for deadline in estate.deadlines() {
+    for registration in @registrations {
+      if tasks.is_canceled() { return attempts }
+      series = Series { estate: estate.name, deadline, handler: registration.name }
+      if registration.run_if_due(series, @time_zone, edit sent) is some(attempt) {
+        attempts.push(attempt)
+      }
+    }
+  }
+
+  attempts
+}
+
+// This reads the clock for itself, since the handlers before it may have run past midnight.
+fn Registration.run_if_due(self, series: Series, time_zone: Zone, edit sent: History) -> Attempt? {
+  claim before run_within(_, reminder, _) {
+    last Clock.now returned now and time_zone.to_local(now).date <= reminder.deadline.date
+  }
+
+  claim if not (result is some(attempt) and attempt.outcome is :sent) { identical(sent, old sent) }
+
+  now = Clock.now()
+  today = time_zone.to_local(now).date
+  if not history.is_due(sent, series, @days_before, today) { return none }
+
+  days_left = series.deadline.date.day_number() - today.day_number()
+  reminder = Reminder { estate: series.estate, deadline: series.deadline, days_left }
+  outcome = run_within(@handler, reminder, time_left(series.deadline.date, time_zone, now))
+  if outcome is :sent { history.record_sent(edit sent, series, today) }
+  Attempt { handler: @name, reminder, outcome }
+}
+
+// The limit keeps a handler that started in time from waiting until it's too late, and sending
+// then.
+fn run_within(handler: Handler, reminder: Reminder, limit: Duration) -> Outcome {
+  ending = tasks.within(limit, () => handler(reminder)) catch e { return :failed(e) }
+  if ending is :whole(_) { :sent } else { :interrupted }
+}
+
+fn time_left(deadline: Date, time_zone: Zone, now: Moment) -> Duration {
+  next_day = deadline.plus_days(1) else return forever  // The calendar ends on this deadline.
+  time_zone.start_of_day(next_day) - now
+}

@@ -1,0 +1,148 @@
+import clock { FakeClock }
+import tzdata
+import ./src/helpers { date, sample_estate }
+
+port Mail {
+  send(text: Str) within 1m -> accepted | down
+}
+
+fn mail(reminder: Reminder) {
+  :accepted = Mail.send("{reminder}") else fail error.unavailable("the mail server is down")
+}
+
+shared type Outbox { texts: List<Text> = [] }
+
+Outbox is Mail {
+  fn send(edit self, text: Str) -> Mail.send {
+    @texts.push(text)
+    :accepted
+  }
+}
+
+with Mail = Outbox {}, Clock = FakeClock.new()
+
+fn chicago() -> Zone {
+  tzdata.load("America/Chicago") else panic("tzdata has Chicago")
+}
+
+fn set_clock(timestamp: Str) {
+  moment = time.parse(timestamp) else panic("{timestamp} isn't a time")
+  Clock.ms += (moment - Clock.now()).ms()
+}
+
+// Only Sam and Bo still have until 2027-02-28 to decide.
+fn two_undecided(name: Str = "Okafor") -> Estate {
+  var estate = sample_estate(name)
+  for heir in ["Ann", "Cal", "Dee"] { _ = estate.disclaim(heir, date("2026-07-01")) }
+  estate
+}
+
+fn describe(attempts: [Attempt]) -> Text {
+  attempts
+    .map(attempt => match attempt.outcome {
+      :sent => "sent"
+      :failed(_) => "failed"
+      :interrupted => "interrupted"
+    })
+    .join(" ")
+}
+
+test "each handler hears once of each deadline that's near" {
+  var estate = two_undecided(), sent = History()
+  _ = estate.add_notice("published", date("2026-10-22"), :months(4))
+  with_scheduler(chicago(), (edit scheduler) => {
+    scheduler.register("email", [7], mail)
+    scheduler.register(
+      "calendar",
+      [1],
+      reminder => _ = Mail.send("calendar {reminder.deadline.date}"),
+    )
+
+    set_clock("2027-02-14T23:59:00-06:00")
+    expect scheduler.run_due(estate, edit sent).is_empty()
+    set_clock("2027-02-21T00:00:00-06:00")
+    attempts = scheduler.run_due(estate, edit sent)
+    expect attempts.map(attempt => attempt.handler) == ["email", "calendar", "email", "email"]
+    expect scheduler.run_due(estate, edit sent).is_empty()
+  })
+
+  expect Mail.texts == [
+    "Okafor: the creditor window (published) closes on 2027-02-22 (1 day left)",
+    "calendar 2027-02-22",
+    "Okafor: Sam may disclaim until 2027-02-28 (7 days left)",
+    "Okafor: Bo may disclaim until 2027-02-28 (7 days left)",
+  ]
+}
+
+test "one history serves several estates" {
+  var sent = History()
+  set_clock("2027-02-27T09:00:00-06:00")
+  with_scheduler(chicago(), (edit scheduler) => {
+    scheduler.register("email", [7], mail)
+    for name in ["Okafor", "Lind"] {
+      expect describe(scheduler.run_due(two_undecided(name), edit sent)) == "sent sent"
+    }
+  })
+}
+
+test "a failed reminder holds up no other, and is the only one tried again" {
+  var sent = History()
+  set_clock("2027-02-21T09:00:00-06:00")
+  with_scheduler(chicago(), (edit scheduler) => {
+    scheduler.register("email", [7], mail)
+    Mail.send.answer_next(:down)
+    expect describe(scheduler.run_due(two_undecided(), edit sent)) == "failed sent"
+
+    set_clock("2027-02-22T09:00:00-06:00")
+    expect describe(scheduler.run_due(two_undecided(), edit sent)) == "sent"
+  })
+
+  expect Mail.texts.last() == "Okafor: Sam may disclaim until 2027-02-28 (6 days left)"
+}
+
+test "a deadline passes at local midnight, even for a retry" {
+  var sent = History()
+  with_scheduler(chicago(), (edit scheduler) => {
+    scheduler.register("email", [7], mail)
+    set_clock("2027-02-28T23:59:59-06:00")
+    Mail.send.answer_next(:down)
+    expect describe(scheduler.run_due(two_undecided(), edit sent)) == "failed sent"
+
+    set_clock("2027-03-01T00:00:00-06:00")
+    expect scheduler.run_due(two_undecided(), edit sent).is_empty()
+  })
+}
+
+test "a handler that's waiting at midnight sends nothing, and no other starts" {
+  var sent = History()
+  set_clock("2027-02-28T23:59:00-06:00")
+  with_scheduler(chicago(), (edit scheduler) => {
+    scheduler.register("slow", [7], reminder => {
+      _ = tasks.sleep(2m)
+      _ = Mail.send("{reminder}")
+    })
+
+    expect describe(scheduler.run_due(two_undecided(), edit sent)) == "interrupted"
+  })
+
+  expect Mail.texts.is_empty()
+}
+
+test "a canceled run stops, and leaves the rest due" {
+  var sent = History()
+  set_clock("2027-02-21T09:00:00-06:00")
+  with_scheduler(chicago(), (edit scheduler) => {
+    scheduler.register("slow", [7], _ => _ = tasks.sleep(2m))
+    attempts = tasks.limit_waits(1m, () => scheduler.run_due(two_undecided(), edit sent))
+    expect describe(attempts) == "interrupted"
+    expect describe(scheduler.run_due(two_undecided(), edit sent)) == "sent sent"
+  })
+}
+
+test "a handler needs a name of its own, and a day to run on" {
+  with_scheduler(chicago(), (edit scheduler) => {
+    scheduler.register("email", [7], mail)
+    expect scheduler.register("email", [1], mail) fails :duplicate_handler("email")
+    expect scheduler.register("fax", [], mail) fails :no_reminder_days("fax")
+  })
+}
