@@ -1,0 +1,77 @@
+// Runs families far larger than any real one through the built package.
+
+import disclaimers { Estate, Fraction, Gift, Heir, History }
+import time { Date }
+import zone { Zone }
+
+fn estate_of(heirs: [Heir]) -> Estate {
+  today = time.date(Clock.now())
+  Estate("Large", today, heirs, [Gift { share: Fraction(1, 1), takers: [heirs[0].name] }])
+}
+
+// 300 children, of whom the nth has n children of their own. All but the grandchildren disclaim.
+fn check_wide_family() {
+  var heirs: List<Heir> = [Heir { name: "root" }]
+  for child in 1..=300 {
+    heirs.push(Heir { name: "{child}", parents: ["root"] })
+    for grandchild in 1..=child {
+      heirs.push(Heir { name: "{child}.{grandchild}", parents: ["{child}"] })
+    }
+  }
+
+  var estate = estate_of(heirs)
+  for heir in heirs {
+    if not heir.name.has('.') { _ = estate.disclaim(heir.name, estate.died) }
+  }
+
+  shares = estate.shares()
+  if shares.size != 45_150 { panic("some grandchildren have no share") }
+  if shares[shares.size - 1].fraction != Fraction(1, 90_000) { panic("the last share is wrong") }
+
+  var sent = History()
+  disclaimers.with_scheduler(Zone.new_utc(), (edit scheduler) => {
+    scheduler.register("nothing", [365], _ => {})
+    if scheduler.run_due(estate, edit sent).size != 45_150 { panic("a reminder was missed") }
+    if not scheduler.run_due(estate, edit sent).is_empty() { panic("a reminder was repeated") }
+  })
+}
+
+// 1,000 generations of two, both children of the two before, so there are 2^999 paths to the last.
+fn check_deep_family() {
+  var heirs: List<Heir> = [Heir { name: "root" }], parents: List<Text> = ["root"]
+  for generation in 1..=1_000 {
+    names: List<Text> = ["{generation}a", "{generation}b"]
+    for name in names { heirs.push(Heir { name, parents: copy parents }) }
+    parents = names
+  }
+
+  var estate = estate_of(heirs)
+  for heir in heirs[..heirs.size - 2] { estate.record_predeceased(heir.name) }
+  if estate.shares().map(share => "{share.fraction}") != ["1/2", "1/2"] {
+    panic("the last generation doesn't share the estate equally")
+  }
+}
+
+// Each of 1,000 generations keeps half and passes on half, so the last share is 1 / 2^999.
+fn check_tiny_shares() {
+  var heirs: List<Heir> = [Heir { name: "line 0" }]
+  for generation in 1..=1_000 {
+    for branch in ["keeper", "line"] {
+      heirs.push(Heir { name: "{branch} {generation}", parents: ["line {generation - 1}"] })
+    }
+  }
+
+  var estate = estate_of(heirs)
+  for generation in 0..=1_000 { estate.record_predeceased("line {generation}") }
+  shares = estate.shares()
+  var total = Fraction(0, 1)
+  for share in shares { total = total.plus(share.fraction) }
+  if total != Fraction(1, 1) { panic("the shares don't add up") }
+  if shares[999].fraction.denominator.bit_length() != 1_000 { panic("the last share is wrong") }
+}
+
+fn main() {
+  check_wide_family()
+  check_deep_family()
+  check_tiny_shares()
+}
