@@ -21,3 +21,19 @@
 5. Nothing goes to someone who died first or disclaimed in time.
 6. No reminder runs after its deadline has passed, not even as a retry.
 7. A reminder that fails is tried again while there's time, and one that succeeded isn't repeated.
+
+## Other rules
+- A disclaimer on the day of the deadline is timely. Its date decides, and not when it's entered, so
+  one with a future date takes effect at once.
+- Of an heir's disclaimers, the earliest counts. None can be withdrawn.
+- A descendant may disclaim before any share has come to them. They get reminders too, since a
+  parent could disclaim on the last day.
+- Recording that an heir died first overrides any disclaimer of theirs. An heir who died after the
+  decedent still takes.
+- Names are compared exactly, so two heirs with the same name need something to tell them apart.
+  Each notice of an estate, and each handler of a scheduler, needs its own name too.
+- An heir may take under several gifts, and through each of their parents. The amounts add up.
+- A notice can't be dated before the death, and the day of the notice isn't counted in its period.
+- If several of a handler's reminder days were missed, one reminder makes up for them all.
+- A History tells estates apart by name, so those that share one need different names.
+- Handlers run one at a time, the nearest deadline first, so a slow one delays the rest.
