@@ -26,6 +26,12 @@ pub type Estate {
   pub readonly windows: Map<Text, Window> = Map(),
 }
   claim deadlines.is_months_after(@disclaimer_deadline, @died, 9)
+  // No later entry brings back an heir who died first or disclaimed in time.
+  claim every method {
+    every heir: Text {
+      if (old self).is_passed_over(heir) { @is_passed_over(heir) }
+    }
+  }
 
 // List each heir after their parents. The gifts' shares have to add up to 1.
 pub fn Estate.new(take name: Text, died: Date, heirs: [Heir], will: [Gift]) -> Estate
@@ -48,6 +54,9 @@ pub fn Estate.add_heir(edit self, heir: Heir) fails Refusal {
 // Records that an heir died before the decedent.
 pub fn Estate.record_predeceased(edit self, heir: Str) fails Refusal {
   claim if fails { identical(self, old self) } else { @is_passed_over(heir) }
+  claim every other: Text {
+    other == heir or @is_passed_over(other) == (old self).is_passed_over(other)
+  }
 
   _ = @family.position_of(heir)
   _ = @predeceased.add(heir)
