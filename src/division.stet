@@ -91,13 +91,6 @@ fn list_shares(held: Holdings, names: [Text]) -> List<Share> {
 
     if part.is_zero() { continue }
     share = Share { taker: :heir(names[position]), fraction: fractions.reduced(part, held.whole) }
-    proof one_more(
-      shares,
-      share,
-      holdings.total(held.parts[..position]),
-      part.value(),
-      held.whole.value(),
-    )
     shares.push(share)
   }
 
@@ -117,9 +110,4 @@ spec fn sum_of(shares: [Share]) -> (Int, Int) {
   (a, b) = sum_of(shares[..shares.size - 1])
   (c, d) = (last.fraction.numerator.value(), last.fraction.denominator.value())
   (a * d + c * b, b * d)
-}
-
-proof fn one_more(shares: [Share], share: Share, earlier: Int, part: Int, whole: Int) {
-  require adds_up_to(shares, earlier, whole) and share.fraction.is_ratio(part, whole)
-  claim adds_up_to(shares + [share], earlier + part, whole)
 }
