@@ -146,3 +146,13 @@ test "a handler needs a name of its own, and a day to run on" {
     expect scheduler.register("fax", [], mail) fails :no_reminder_days("fax")
   })
 }
+
+test "a deadline on the calendar's last day gets its reminder" {
+  var estate = two_undecided(), sent = History()
+  _ = estate.add_notice("far", date("9999-12-30"), :days(1))
+  set_clock("2027-03-01T09:00:00-06:00")
+  with_scheduler(chicago(), (edit scheduler) => {
+    scheduler.register("email", [3_000_000], mail)
+    expect describe(scheduler.run_due(estate, edit sent)) == "sent"
+  })
+}

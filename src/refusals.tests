@@ -1,0 +1,8 @@
+fn message(refusal: Refusal) -> Text { "{refusal}" }
+
+test message {
+  :unknown_heir("Anne")                                 => "Anne hasn't been entered as an heir"
+  :empty_gift(0)                                        => "gift 1 needs a taker, and a share above zero"
+  :wrong_total(Fraction(5, 6))                          => "the gifts add up to 5/6 of the estate, and not to all of it"
+  :before_death(Date { year: 2026, month: 5, day: 30 }) => "2026-05-30 is before the date of death"
+}
