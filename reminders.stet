@@ -71,8 +71,10 @@ pub fn Scheduler.run_due(self, estate: Estate, edit sent: History) -> List<Attem
 
 // This reads the clock for itself, since the handlers before it may have run past midnight.
 fn Registration.run_if_due(self, series: Series, time_zone: Zone, edit sent: History) -> Attempt? {
-  claim before run_within(_, reminder, _) {
-    last Clock.now returned now and time_zone.to_local(now).date <= reminder.deadline.date
+  claim before run_within(_, reminder, limit) {
+    last Clock.now returned now
+      and time_zone.to_local(now).date <= reminder.deadline.date
+      and runs_out_with_day(limit, now, reminder.deadline.date, time_zone)
   }
 
   claim if not (result is some(attempt) and attempt.outcome is :sent) { identical(sent, old sent) }
@@ -96,6 +98,17 @@ fn run_within(handler: Handler, reminder: Reminder, limit: Duration) -> Outcome 
 }
 
 fn time_left(deadline: Date, time_zone: Zone, now: Moment) -> Duration {
+  claim runs_out_with_day(result, now, deadline, time_zone)
+
   next_day = deadline.plus_days(1) else return forever  // The calendar ends on this deadline.
   time_zone.start_of_day(next_day) - now
+}
+
+// True if `limit`, counted from `now`, ends at the first instant whose local date is after `day`.
+// The zone package proves nothing about the calendar's first and last years.
+spec fn runs_out_with_day(limit: Duration, now: Moment, day: Date, time_zone: Zone) -> Bool {
+  if not 0 < day.year < 9998 { return true }
+  time_zone.to_local(now + limit).date > day and every earlier: Moment {
+    if earlier < now + limit { time_zone.to_local(earlier).date <= day }
+  }
 }

@@ -128,6 +128,40 @@ test "a handler that's waiting at midnight sends nothing, and no other starts" {
   expect Mail.texts.is_empty()
 }
 
+// Runs a handler that waits for as long as it's allowed to, and returns when it was stopped.
+fn when_stopped(zone_name: Str, deadline: Str, started: Str) -> Text {
+  office = tzdata.load(zone_name) else panic("tzdata has {zone_name}")
+  series = Series {
+    estate: "Okafor",
+    deadline: Deadline { subject: :disclaimer("Sam"), date: date(deadline) },
+    handler: "slow",
+  }
+
+  var sent = History()
+  set_clock(started)
+  with_scheduler(office, (edit scheduler) => {
+    scheduler.register("slow", [365], _ => _ = tasks.sleep(400 * 24h))
+    attempt = scheduler.registrations[0].run_if_due(series, office, edit sent)
+    if attempt?.outcome is not some(:interrupted) { panic("the handler wasn't interrupted") }
+  })
+
+  time.format(Clock.now())
+}
+
+// The dates are in the past, where no government can change the clocks any more.
+test when_stopped {
+  "America/Chicago", "2024-02-29", "2024-02-29T23:59:59.999-06:00" => "2024-03-01T06:00:00.000Z"
+  "America/Chicago", "2024-02-29", "2024-02-29T00:00:00-06:00"     => "2024-03-01T06:00:00.000Z"
+  "America/Chicago", "2024-02-29", "2023-05-31T09:00:07-05:00"     => "2024-03-01T06:00:00.000Z"
+  "Asia/Kathmandu", "2024-02-29", "2024-02-29T09:00:00+05:45"      => "2024-02-29T18:15:00.000Z"
+  // These days have 23 and 25 hours.
+  "America/Chicago", "2024-03-10", "2024-03-10T00:00:00-06:00"     => "2024-03-11T05:00:00.000Z"
+  "America/Chicago", "2024-11-03", "2024-11-03T00:00:00-05:00"     => "2024-11-04T06:00:00.000Z"
+  // Havana's clocks skip the first of these midnights, and show the second twice.
+  "America/Havana", "2024-03-09", "2024-03-09T12:00:00-05:00"      => "2024-03-10T05:00:00.000Z"
+  "America/Havana", "2024-11-02", "2024-11-02T12:00:00-04:00"      => "2024-11-03T04:00:00.000Z"
+}
+
 test "a canceled run stops, and leaves the rest due" {
   var sent = History()
   set_clock("2027-02-21T09:00:00-06:00")
