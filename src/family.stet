@@ -23,14 +23,31 @@ pub type Family { people: NamedIdMap<Text, Person>, children: ManyToMany<Person,
       }
     }
   }
+  // A name finds the person who has it, and nobody else.
+  claim every name: Text {
+    if @people.find(name) is some(id) { @people.at(id).name == name }
+  }
+  claim every position, person in @people.by_id.values {
+    @people.find(person.name) == @people.by_id.id_at(position)
+  }
 
 pub fn Family.new() -> Family {
+  claim result.size() == 0
+
   Family { people: NamedIdMap.new(), children: ManyToMany.new() }
 }
 
 // The heir's parents have to be in the family already.
 pub fn Family.add(edit self, heir: Heir) {
+  claim fails == ((old self).has(heir.name) or heir.parents.any(name => not (old self).has(name)))
   claim if fails { identical(self, old self) } else { @size() == (old self).size() + 1 }
+  claim if succeeds { @names() == (old self).names() + [heir.name] }
+  claim every parent: Text {
+    every child: Text {
+      is_new_link = succeeds and child == heir.name and heir.parents.has(parent)
+      @is_parent(parent, child) == ((old self).is_parent(parent, child) or is_new_link)
+    }
+  }
 
   parents = heir.parents.map(name => @people.find(name) else fail Refusal.unknown_heir(name))
   child =
@@ -42,12 +59,27 @@ pub fn Family.add(edit self, heir: Heir) {
 pub fn Family.size(self) -> Size { @people.by_id.size() }
 
 // Returns everyone's name, by position.
-pub fn Family.names(self) -> List<Text> { @people.by_id.values.map(person => person.name) }
+pub fn Family.names(self) -> List<Text> {
+  claim result.size == @size()
+  claim every name: Text { result.has(name) == @has(name) }
+  claim every i in 0..result.size {
+    every j in 0..i { result[i] != result[j] }
+  }
+
+  @people.by_id.values.map(person => person.name)
+}
 
 pub fn Family.has(self, name: Str) -> Bool { @people.find(name) is not none }
 
+pub spec fn Family.is_parent(self, parent: Str, child: Str) -> Bool {
+  @people.find(parent) is some(above)
+    and @people.find(child) is some(below)
+    and @children.has(above, below)
+}
+
 pub fn Family.position_of(self, name: Str) -> Size {
-  claim if succeeds { result < @size() }
+  claim fails == not @has(name)
+  claim if succeeds { result < @size() and @names()[result] == name }
 
   id = @people.find(name) else fail Refusal.unknown_heir(name)
   @people.by_id.position_of(id)
@@ -57,6 +89,13 @@ pub fn Family.position_of(self, name: Str) -> Size {
 pub fn Family.children_of(self, position: Size) -> List<Size> {
   require position < @size()
   claim every child in result { position < child < @size() }
+  claim every child in 0..@size() {
+    result.has(child) == @is_parent(@names()[position], @names()[child])
+  }
+
+  claim every i in 0..result.size {
+    every j in 0..i { result[i] != result[j] }
+  }
 
   parent = @people.by_id.id_at(position)
   @children.rights_of(parent).map(child => @people.by_id.position_of(child))
