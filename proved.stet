@@ -2,6 +2,7 @@
 // is proved to return true. Nothing imports this file.
 
 import time { Date }
+import ./src/deadlines { Period }
 import ./src/estate { Estate }
 
 pub fn late_disclaimer_changes_no_share(before: Estate, heir: Str, dated: Date) -> Bool {
@@ -20,4 +21,12 @@ pub fn timely_disclaimer_is_like_dying_first(before: Estate, heir: Str, dated: D
   _ = disclaimed.disclaim(heir, dated)
   predeceased.record_predeceased(heir) catch _ { return false }
   disclaimed.shares() == predeceased.shares()
+}
+
+pub fn notice_changes_no_share(before: Estate, notice: Str, dated: Date, period: Period) -> Bool {
+  claim result
+
+  var after = copy before
+  _ = after.add_notice(notice, dated, period) catch _ {}
+  after.shares() == before.shares()
 }

@@ -35,6 +35,12 @@ pub fn disclaimer_deadline(died: Date) -> Date? {
 
 // Returns none if the window would close after the year 9999.
 pub fn creditor_window(noticed: Date, period: Period) -> Window? {
+  claim (result is none) == match period {
+    :months(count) => noticed.year * 12 + noticed.month + count > 9999 * 12 + 12
+    :days(count) =>
+      noticed.day_number() + count > Date { year: 9999, month: 12, day: 31 }.day_number()
+  }
+
   claim if result is some(window) {
     window.opens == noticed and match period {
       :months(count) => is_months_after(window.closes, noticed, count)

@@ -26,6 +26,17 @@ pub type Estate {
   pub readonly windows: Map<Text, Window> = Map(),
 }
   claim deadlines.is_months_after(@disclaimer_deadline, @died, 9)
+  // Nothing is on record about a stranger, so an heir who is found later starts out eligible.
+  claim every name: Text { @family.has(name) or @known_standing(name) == :eligible }
+  // Each kind of entry changes only what it's about.
+  claim every method {
+    @name == old @name and @died == old @died and identical(@gifts, old @gifts)
+  }
+  claim every method except [add_heir] { identical(@family, old @family) }
+  claim every method except [add_notice] { identical(@windows, old @windows) }
+  claim every method except [record_predeceased, disclaim] {
+    every heir: Text { @known_standing(heir) == (old self).known_standing(heir) }
+  }
   // No later entry brings back an heir who died first or disclaimed in time.
   claim every method {
     every heir: Text {
@@ -36,7 +47,23 @@ pub type Estate {
 // List each heir after their parents. The gifts' shares have to add up to 1.
 pub fn Estate.new(take name: Text, died: Date, heirs: [Heir], will: [Gift]) -> Estate
     fails Refusal {
-  claim if succeeds { result.died == died }
+  claim if succeeds {
+    result.name == old name and result.died == died and result.windows.is_empty()
+  }
+
+  claim if succeeds {
+    every heir: Text { result.known_standing(heir) == :eligible }
+  }
+
+  claim if succeeds { result.family.names() == heirs.map(heir => heir.name) }
+  claim if succeeds {
+    every parent: Text {
+      every child: Text {
+        result.family.is_parent(parent, child)
+          == heirs.any(heir => heir.name == child and heir.parents.has(parent))
+      }
+    }
+  }
 
   disclaimer_deadline = deadlines.disclaimer_deadline(died) else fail Refusal.past_year_9999
   var kin = Family.new()
@@ -46,16 +73,35 @@ pub fn Estate.new(take name: Text, died: Date, heirs: [Heir], will: [Gift]) -> E
 
 // Adds a descendant who was found after the estate was entered.
 pub fn Estate.add_heir(edit self, heir: Heir) fails Refusal {
+  spec was = old @family
+
+  claim fails == (was.has(heir.name) or heir.parents.any(name => not was.has(name)))
   claim if fails { identical(self, old self) }
+  claim if succeeds {
+    @family.names() == was.names() + [heir.name] and @known_standing(heir.name) == :eligible
+  }
+
+  claim every parent: Text {
+    every child: Text {
+      is_new_link = succeeds and child == heir.name and heir.parents.has(parent)
+      @family.is_parent(parent, child) == (was.is_parent(parent, child) or is_new_link)
+    }
+  }
 
   @family.add(heir)
 }
 
 // Records that an heir died before the decedent.
 pub fn Estate.record_predeceased(edit self, heir: Str) fails Refusal {
+  claim fails == not @family.has(heir)
   claim if fails { identical(self, old self) } else { @is_passed_over(heir) }
+  claim if succeeds { @known_standing(heir) == :predeceased }
   claim every other: Text {
     other == heir or @is_passed_over(other) == (old self).is_passed_over(other)
+  }
+
+  claim every other: Text {
+    other == heir or @known_standing(other) == (old self).known_standing(other)
   }
 
   _ = @family.position_of(heir)
@@ -73,6 +119,25 @@ pub fn Estate.disclaim(edit self, heir: Str, dated: Date) -> Timing fails Refusa
     @is_passed_over(anyone) == ((old self).is_passed_over(anyone) or is_this_one)
   }
 
+  // The earliest disclaimer counts, whether it's timely or late, and whenever it was entered.
+  claim if succeeds {
+    earliest = match (old self).known_standing(heir) {
+      :disclaimed(other) | :disclaimed_late(other) => if other < dated { other } else { dated }
+      :eligible | :predeceased => dated
+    }
+
+    @known_standing(heir)
+      == if earliest <= @disclaimer_deadline {
+        :disclaimed(earliest)
+      } else {
+        :disclaimed_late(earliest)
+      }
+  }
+
+  claim every other: Text {
+    other == heir or @known_standing(other) == (old self).known_standing(other)
+  }
+
   if @standing(heir) is :predeceased { fail Refusal.heir_predeceased(heir) }
   if dated < @died { fail Refusal.before_death(dated) }
   edit earliest = @disclaimers.get_or_insert(heir, dated)
@@ -84,8 +149,15 @@ pub fn Estate.disclaim(edit self, heir: Str, dated: Date) -> Timing fails Refusa
 // such as one that's published and one that's mailed, and each needs a name of its own.
 pub fn Estate.add_notice(edit self, notice: Str, dated: Date, period: Period) -> Window
     fails Refusal {
+  claim fails
+    == ((old @windows).has(notice)
+      or dated < @died
+      or deadlines.creditor_window(dated, period) is none)
   claim if fails { identical(self, old self) } else { @windows.get(notice) == result }
   claim if succeeds { deadlines.creditor_window(dated, period) == result }
+  claim every other: Text {
+    other == notice or @windows.get(other) == (old @windows).get(other)
+  }
 
   if @windows.has(notice) { fail Refusal.duplicate_notice(notice) }
   if dated < @died { fail Refusal.before_death(dated) }
@@ -109,6 +181,8 @@ pub fn Estate.deadlines(self) -> List<Deadline> {
 }
 
 pub fn Estate.standing(self, heir: Str) -> Standing fails Refusal {
+  claim if @family.has(heir) { succeeds and result == @known_standing(heir) } else { fails }
+
   _ = @family.position_of(heir)
   @known_standing(heir)
 }
@@ -138,5 +212,9 @@ fn Estate.known_standing(self, heir: Str) -> Standing {
 }
 
 fn Estate.is_passed_over(self, heir: Str) -> Bool {
+  claim result
+    == (@predeceased.has(heir)
+      or @disclaimers.get(heir) is some(dated) and dated <= @disclaimer_deadline)
+
   @known_standing(heir) is :predeceased | :disclaimed(_)
 }

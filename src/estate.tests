@@ -52,6 +52,26 @@ test "an heir's earliest disclaimer counts, whichever is entered first" {
   expect describe_shares(estate) == "Sam 1/2, Ann 1/2"
 }
 
+test "of two timely disclaimers, or two late ones, the earliest counts" {
+  var estate = sample_estate()
+  order = each([0, 1], [1, 0])
+  for i in order {
+    _ = estate.disclaim("Ann", date(["2026-07-01", "2027-02-28"][i]))
+    _ = estate.disclaim("Bo", date(["2027-03-01", "2027-06-01"][i]))
+  }
+
+  expect estate.standing("Ann") == :disclaimed(date("2026-07-01"))
+  expect estate.standing("Bo") == :disclaimed_late(date("2027-03-01"))
+}
+
+test "dying first overrides a disclaimer" {
+  var estate = sample_estate()
+  _ = estate.disclaim("Bo", date(each("2027-02-28", "2027-03-01")))
+  estate.record_predeceased("Bo")
+  expect estate.standing("Bo") == :predeceased
+  expect describe_shares(estate) == "Sam 1/2, Ann 1/2"
+}
+
 test "a descendant may disclaim before anything has come to them" {
   var estate = sample_estate()
   _ = estate.disclaim("Cal", date("2026-07-01"))
