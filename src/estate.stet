@@ -169,6 +169,11 @@ pub fn Estate.add_notice(edit self, notice: Str, dated: Date, period: Period) ->
 // Returns the close of each creditor window, and the deadline of each heir who hasn't died first or
 // disclaimed in time. They're in order of date, and include those that have passed.
 pub fn Estate.deadlines(self) -> List<Deadline> {
+  claim every deadline: Deadline { result.has(deadline) == @is_deadline(deadline) }
+  claim every i in 0..result.size {
+    every j in 0..i { result[j] != result[i] and result[j].date <= result[i].date }
+  }
+
   windows = @windows.map((notice, window) => Deadline {
     subject: :creditor_window(notice),
     date: window.closes,
@@ -178,6 +183,16 @@ pub fn Estate.deadlines(self) -> List<Deadline> {
   undecided = @family.names().filter(heir => not @is_passed_over(heir))
   heirs = undecided.map(heir => Deadline { subject: :disclaimer(heir), date: @disclaimer_deadline })
   (windows + heirs).sorted_by(deadline => deadline.date)
+}
+
+pub spec fn Estate.is_deadline(self, deadline: Deadline) -> Bool {
+  match deadline.subject {
+    :creditor_window(notice) =>
+      @windows.get(notice) is some(window) and deadline.date == window.closes
+    :disclaimer(heir) => @family.has(heir)
+      and @known_standing(heir) is :eligible | :disclaimed_late(_)
+      and deadline.date == @disclaimer_deadline
+  }
 }
 
 pub fn Estate.standing(self, heir: Str) -> Standing fails Refusal {

@@ -123,3 +123,16 @@ test "deadlines are listed by date, without the heirs who have nothing to decide
     "the creditor window (mailed) closes on 2027-04-02",
   ]
 }
+
+test "an heir who disclaimed late, or was found later, still has a deadline" {
+  var estate = sample_estate()
+  for heir in ["Sam", "Cal", "Dee"] { estate.record_predeceased(heir) }
+  _ = estate.disclaim("Ann", date("2027-03-01"))
+  estate.add_heir(Heir { name: "Eve", parents: ["Bo"] })
+
+  expect estate.deadlines().map(deadline => "{deadline}") == [
+    "Ann may disclaim until 2027-02-28",
+    "Bo may disclaim until 2027-02-28",
+    "Eve may disclaim until 2027-02-28",
+  ]
+}
