@@ -55,6 +55,14 @@ pub fn Scheduler.register(edit self, name: Str, days_before: [Size], take handle
 // isn't sent stays due, so the next call tries it again, unless its deadline has passed.
 pub fn Scheduler.run_due(self, estate: Estate, edit sent: History) -> List<Attempt>
     uses Clock, tasks {
+  claim before run_within(_, reminder, limit) {
+    reminder.estate == estate.name
+      and estate.is_deadline(reminder.deadline)
+      and last Clock.now returned now
+      and @time_zone.to_local(now).date <= reminder.deadline.date
+      and runs_out_with_day(limit, now, reminder.deadline.date, @time_zone)
+  }
+
   var attempts = List<Attempt>()
   for deadline in estate.deadlines() {
     for registration in @registrations {
@@ -78,6 +86,18 @@ fn Registration.run_if_due(self, series: Series, time_zone: Zone, edit sent: His
   }
 
   claim if not (result is some(attempt) and attempt.outcome is :sent) { identical(sent, old sent) }
+  claim every other: Series {
+    other == series or history.sent_on(sent, other) == history.sent_on(old sent, other)
+  }
+
+  // The handler is tried exactly when it's due, and a success isn't repeated that day.
+  claim any Clock.now returned now {
+    today = time_zone.to_local(now).date
+    (result is not none) == history.is_due(old sent, series, @days_before, today)
+      and if result is some(attempt) and attempt.outcome is :sent {
+        history.sent_on(sent, series) == today
+      }
+  }
 
   now = Clock.now()
   today = time_zone.to_local(now).date

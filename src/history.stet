@@ -15,11 +15,23 @@ pub History is Json { is_saved = true }
 
 pub fn History.new() -> History { History { last_sent: Map() } }
 
+// The day of the latest reminder that was sent.
+pub spec fn sent_on(history: History, series: Series) -> Date? { history.last_sent.get(series) }
+
+spec fn has_sent_since(history: History, series: Series, day_number: Int) -> Bool {
+  sent_on(history, series) is some(sent) and sent.day_number() >= day_number
+}
+
 // A reminder falls due on each of the days that `days_before` counts back from the deadline, and
 // stays due until one is sent. If several were missed, one makes up for them all.
 pub fn is_due(history: History, series: Series, days_before: [Size], today: Date) -> Bool {
   claim if today > series.deadline.date { not result }
   claim if history.last_sent.get(series) is some(sent) and today <= sent { not result }
+  claim result
+    == (today <= series.deadline.date and any lead in days_before {
+      due_day = series.deadline.date.day_number() - lead
+      due_day <= today.day_number() and not has_sent_since(history, series, due_day)
+    })
 
   if today > series.deadline.date { return false }
   last_sent = history.last_sent.get(series)
@@ -31,5 +43,10 @@ pub fn is_due(history: History, series: Series, days_before: [Size], today: Date
 }
 
 pub fn record_sent(edit history: History, take series: Series, today: Date) {
+  claim sent_on(history, old series) == today
+  claim every other: Series {
+    other == old series or sent_on(history, other) == sent_on(old history, other)
+  }
+
   history.last_sent[series] = today
 }
