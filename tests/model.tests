@@ -1,23 +1,51 @@
 // Compares the package with a slow model that follows the spec's words, on small tangled families.
 
-import disclaimers { Estate, Fraction, Gift, Heir, Share }
+import disclaimers { Deadline, Estate, Fraction, Gift, Heir, Share, Standing }
 import random
 import time { Date }
 
-const names: List<Text> = ["A", "B", "C", "D", "E", "F"]
+const names: List<Text> = ["A", "B", "C", "D", "E", "F", "G", "H", "I", "J"]
+const death = Date { year: 2026, month: 12, day: 31 }
+const last_day = Date { year: 2027, month: 9, day: 30 }
 
-// Any path through six people splits this evenly, so the model needs no fractions.
-const unit = 60 * 60 * 12 * 6 * 2
+// Any gift to five or fewer, and then any path through ten people, splits this evenly. So the model
+// needs no fractions.
+const unit = 60 * 2520 * 840 * 420 * 60 * 60 * 12 * 6 * 2
 
 data ModelGift { weight: Int, takers: List<Text> }
-data Model { heirs: List<Heir>, gifts: List<ModelGift>, dead: Set<Text> = Set() }
+
+// Keeps every entry as it was made, and works everything else out when it's asked.
+data Model {
+  heirs: List<Heir> = [],
+  gifts: List<ModelGift> = [],
+  dead: List<Text> = [],
+  disclaimers: List<(Text, Date)> = [],
+  windows: List<Deadline> = [],
+}
+
+fn Model.standing(self, heir: Str) -> Standing {
+  if @dead.has(heir) { return :predeceased }
+  dates = @disclaimers.filter(((name, _)) => name == heir).map(((_, dated)) => dated)
+  earliest = dates.min() else return :eligible
+  if earliest <= last_day { :disclaimed(earliest) } else { :disclaimed_late(earliest) }
+}
+
+fn Model.is_out(self, heir: Str) -> Bool {
+  @dead.has(heir) or @disclaimers.any(((name, dated)) => name == heir and dated <= last_day)
+}
+
+fn Model.deadlines(self) -> List<Deadline> {
+  undecided = @heirs.filter(heir => not @is_out(heir.name))
+  own = undecided.map(heir => Deadline { subject: :disclaimer(heir.name), date: last_day })
+  (@windows + own).sorted_by(deadline => deadline.date)
+}
 
 fn Model.children(self, parent: Str) -> List<Text> {
   @heirs.filter(heir => heir.parents.has(parent)).map(heir => heir.name)
 }
 
 fn Model.has_survivor(self, people: [Text]) -> Bool {
-  people.any(name => not @dead.has(name) or @has_survivor(@children(name)))
+  people.any(name => not @is_out(name) or @has_survivor(@children(name)))
 }
 
 // Returns how much of an amount that's left to these people ends up with `heir`.
@@ -25,7 +53,7 @@ fn Model.received(self, heir: Str, amount: Int, people: [Text]) -> Int {
   lines = people.filter(name => @has_survivor([name]))
   lines.sum(name => {
     portion = amount / lines.size
-    if @dead.has(name) { return @received(heir, portion, @children(name)) }
+    if @is_out(name) { return @received(heir, portion, @children(name)) }
     if name == heir { portion } else { 0 }
   })
 }
@@ -46,26 +74,31 @@ fn Model.shares(self) -> List<Share> {
   shares
 }
 
-fn random_model(edit rng: random.Rng) -> Model {
-  var model = Model { heirs: [], gifts: [] }
-  for i, name in names {
-    model.heirs.push(Heir { name, parents: names[..i].filter(_ => rng.below(3) == 0) })
-  }
+// Returns the next person, who is a child of about one in `rarity` of those before.
+fn Model.next_heir(self, rarity: Size, edit rng: random.Rng) -> Heir {
+  earlier = names[..@heirs.size]
+  Heir { name: names[earlier.size], parents: earlier.filter(_ => rng.below(rarity) == 0) }
+}
 
-  for _ in 0..=rng.below(3) {
-    var takers = copy names
+fn random_model(rarity: Size, edit rng: random.Rng) -> Model {
+  var model = Model {}
+  for _ in 0..=rng.below(names.size) { model.heirs.push(model.next_heir(rarity, edit rng)) }
+  for _ in 0..=rng.below(4) {
+    var takers = model.heirs.map(heir => heir.name)
     rng.shuffle(edit takers)
-    takers.truncate(1 + rng.below(3))
+    takers.truncate(1 + rng.below(5))
     model.gifts.push(ModelGift { weight: 1 + rng.below(7), takers })
   }
 
   model
 }
 
+fn days_after(date: Date, days: Int) -> Date { date.plus_days(days) else panic("it's near 2027") }
+
 fn Model.estate(self) -> Estate {
   total = u64(@gifts.sum(gift => gift.weight))
   will = @gifts.map(gift => Gift { share: Fraction(u64(gift.weight), total), takers: gift.takers })
-  Estate("Model", Date { year: 2026, month: 12, day: 31 }, @heirs, will)
+  Estate("Model", death, @heirs, will)
 }
 
 // True if the heir who held this share now holds at least as much.
@@ -75,30 +108,52 @@ fn is_kept(before: Share, shares: [Share]) -> Bool {
   now.numerator.mul(was.denominator).compare(was.numerator.mul(now.denominator)) >= 0
 }
 
-test "the shares agree with the model after every change" (seed: u64) {
+test "the shares, standings and deadlines agree with the model after every entry" (seed: u64) {
   var rng = random.new(seed)
-  var model = random_model(edit rng)
+  rarity = 2 + rng.below(3)
+  var model = random_model(rarity, edit rng)
   var estate = model.estate()
   expect estate.shares() == model.shares()
 
-  for _ in 0..20 {
-    before = estate.shares()
-    heir = names[rng.below(names.size)]
-    if estate.standing(heir) is :predeceased { continue }
-    match rng.below(3) {
+  for step in 0..40 {
+    var before = estate.shares()
+    heir = names[rng.below(model.heirs.size)]
+    match rng.below(6) {
       0 => {
         estate.record_predeceased(heir)
-        _ = model.dead.add(heir)
+        model.dead.push(heir)
       }
-      1 => {
-        expect estate.disclaim(heir, Date { year: 2027, month: 9, day: 30 }) == :timely
-        _ = model.dead.add(heir)
+      1 | 2 | 3 => {
+        dated = days_after(last_day, rng.below(7) - 2)
+        if model.dead.has(heir) {
+          expect estate.disclaim(heir, dated) fails :heir_predeceased(_)
+        } else {
+          expect estate.disclaim(heir, dated) == if dated <= last_day { :timely } else { :late }
+          model.disclaimers.push((heir, dated))
+        }
       }
-      else => expect estate.disclaim(heir, Date { year: 2027, month: 10, day: 1 }) == :late
+      4 => if model.heirs.size < names.size {
+        found = model.next_heir(rarity, edit rng)
+        estate.add_heir(found)
+        model.heirs.push(found)
+        before.clear()  // Anyone may lose to an heir who is found later.
+      }
+      else => {
+        days = 270 + rng.below(7)
+        _ = estate.add_notice("{step}", death, :days(days))
+        model.windows.push(Deadline {
+          subject: :creditor_window("{step}"),
+          date: days_after(death, days),
+        })
+      }
     }
 
     after = estate.shares()
     expect after == model.shares()
+    expect estate.deadlines() == model.deadlines()
+    for person in model.heirs {
+      expect estate.standing(person.name) == model.standing(person.name)
+    }
 
     // Nobody loses by what another heir does.
     expect before.all(share => share.taker == :heir(heir) or is_kept(share, after))
