@@ -1,6 +1,7 @@
 // Exact fractions. Their parts have no size limit, since each generation multiplies a denominator.
 
 import big { Nat }
+import ./ratios
 
 pub type Denominator = u64 where it >= 1
 
@@ -22,12 +23,16 @@ pub fn Fraction.new(numerator: u64, denominator: Denominator) -> Fraction {
 }
 
 pub fn Fraction.plus(self, other: Fraction) -> Fraction {
+  claim ratios.of(result).equals(ratios.of(self).plus(ratios.of(other)))
+
   numerator = @numerator.mul(other.denominator).add(other.numerator.mul(@denominator))
   reduced(numerator, @denominator.mul(other.denominator))
 }
 
 // Returns one of `count` equal portions.
 pub fn Fraction.split(self, count: Denominator) -> Fraction {
+  claim ratios.of(result).equals(ratios.of(self).split(count))
+
   reduced(@numerator, @denominator.mul(Nat.from_u64(count)))
 }
 

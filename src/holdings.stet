@@ -1,8 +1,11 @@
 // Who holds how much while an estate is being divided. Each amount is a whole number of equal
 // parts, and the parts are cut finer whenever an amount doesn't split evenly.
 
+part proofs/holdings
+
 import big { Nat }
 import ./fractions { Fraction }
+import ./ratios { Ratio, ratio }
 
 // `parts` is indexed by a holder's position.
 pub type Holdings { pub readonly parts: List<Nat>, pub readonly whole: Nat }
@@ -11,18 +14,36 @@ pub type Holdings { pub readonly parts: List<Nat>, pub readonly whole: Nat }
 
 pub spec fn total(parts: [Nat]) -> Int { parts.sum(part => part.value()) }
 
+// The fraction of the whole that's held at this position.
+pub spec fn Holdings.amount(self, holder: Int) -> Ratio {
+  ratio(@parts.get(holder)?.value() else 0, @whole.value())
+}
+
 // Shares out the whole in proportion to the weights, which needn't add up to 1.
 pub fn Holdings.new(weights: [Fraction]) -> Holdings {
+  spec exact = weights.map(weight => ratios.of(weight))
+
   claim result.parts.size == weights.size
+  claim result.whole.is_zero() == ratios.sum(exact).is_zero()
+  claim every holder, weight in exact {
+    result.amount(holder).equals(weight.out_of(ratios.sum(exact)))
+  }
 
   var common = Nat.from_u64(1)
   for weight in weights {
+    invariant common.value() > 0
+
     common = common.mul(fractions.missing_factor(common, weight.denominator))
   }
 
   parts = weights.map(weight => weight.numerator.mul(fractions.divided(common, weight.denominator)))
   var whole = Nat.zero()
   for part in parts { whole = whole.add(part) }
+  prove every holder, weight in exact {
+    weight.equals(ratio(parts[holder].value(), common.value()))
+  }
+
+  proof in_proportion(exact, parts, common.value())
   Holdings { parts, whole }
 }
 
@@ -30,6 +51,16 @@ pub fn Holdings.new(weights: [Fraction]) -> Holdings {
 pub fn Holdings.pass_on(edit self, giver: Size, takers: [Size]) {
   require giver < @parts.size and not takers.is_empty()
   require every taker in takers { giver < taker < @parts.size }
+  proved require every i in 0..takers.size {
+    every j in 0..i { takers[i] != takers[j] }
+  }
+
+  claim @whole.is_zero() == (old @whole).is_zero()
+  claim every other in 0..@parts.size {
+    had = (old self).amount(other)
+    gain = (old self).amount(giver).split(takers.size)
+    other == giver or @amount(other).equals(if takers.has(other) { had.plus(gain) } else { had })
+  }
 
   claim @parts.size == old @parts.size and @parts[giver].is_zero()
   claim every other in 0..@parts.size {
@@ -37,17 +68,40 @@ pub fn Holdings.pass_on(edit self, giver: Size, takers: [Size]) {
   }
 
   count = Nat.from_u64(u64(takers.size))
-  @cut_finer(fractions.missing_factor(@parts[giver], count))
+  factor = fractions.missing_factor(@parts[giver], count)
+  @cut_finer(factor)
   portion = fractions.divided(@parts[giver], count)
   @parts[giver] = Nat.zero()
   for done, taker in takers {
     invariant total(@parts) + (takers.size - done) * portion.value() == @whole.value()
+    invariant every other in 0..@parts.size {
+      gain = if takers[..done].has(other) { portion.value() } else { 0 }
+      other == giver or @parts[other].value() == (old @parts)[other].value() * factor.value() + gain
+    }
 
     @parts[taker] = @parts[taker].add(portion)
+  }
+
+  prove every other in 0..@parts.size {
+    had = (old self).amount(other)
+    gain = (old self).amount(giver).split(takers.size)
+    other == giver or @amount(other).equals(if takers.has(other) { had.plus(gain) } else { had })
+  } by {
+    finer_parts(
+      (old @parts)[other].value(),
+      (old @parts)[giver].value(),
+      (old @whole).value(),
+      factor.value(),
+      portion.value(),
+      takers.size,
+    )
   }
 }
 
 fn Holdings.cut_finer(edit self, factor: Nat) {
+  claim @whole.value() == (old @whole).value() * factor.value() and @parts.size == old @parts.size
+  claim every i, part in old @parts { @parts[i].value() == part.value() * factor.value() }
+
   // Most amounts split evenly as they are, and skipping those keeps a large family fast.
   if factor == Nat.from_u64(1) { return }
   @parts = scaled(@parts, factor)
@@ -60,6 +114,8 @@ fn scaled(parts: [Nat], factor: Nat) -> List<Nat> {
   claim every i, part in parts {
     if part.is_zero() { result[i].is_zero() }
   }
+
+  claim every i, part in parts { result[i].value() == part.value() * factor.value() }
 
   var products = List<Nat>()
   for done, part in parts {
