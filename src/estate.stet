@@ -28,6 +28,15 @@ pub type Estate {
   claim deadlines.is_months_after(@disclaimer_deadline, @died, 9)
   // Nothing is on record about a stranger, so an heir who is found later starts out eligible.
   claim every name: Text { @family.has(name) or @known_standing(name) == :eligible }
+  // A gift's takers are positions in the family, and each always stands for the same person.
+  claim every gift in @gifts {
+    every taker in gift.takers { taker < @family.size() }
+  }
+  claim every method {
+    every position in 0..(old @family).size() {
+      @family.name_at(position) == (old @family).name_at(position)
+    }
+  }
   // Each kind of entry changes only what it's about.
   claim every method {
     @name == old @name and @died == old @died and identical(@gifts, old @gifts)
@@ -56,6 +65,7 @@ pub fn Estate.new(take name: Text, died: Date, heirs: [Heir], will: [Gift]) -> E
   }
 
   claim if succeeds { result.family.names() == heirs.map(heir => heir.name) }
+  claim if succeeds { gifts.are_same(result.gifts, will, result.family) }
   claim if succeeds {
     every parent: Text {
       every child: Text {

@@ -42,6 +42,10 @@ pub fn Family.add(edit self, heir: Heir) {
   claim fails == ((old self).has(heir.name) or heir.parents.any(name => not (old self).has(name)))
   claim if fails { identical(self, old self) } else { @size() == (old self).size() + 1 }
   claim if succeeds { @names() == (old self).names() + [heir.name] }
+  claim every position in 0..(old self).size() {
+    @name_at(position) == (old self).name_at(position)
+  }
+
   claim every parent: Text {
     every child: Text {
       is_new_link = succeeds and child == heir.name and heir.parents.has(parent)
@@ -61,6 +65,7 @@ pub fn Family.size(self) -> Size { @people.by_id.size() }
 // Returns everyone's name, by position.
 pub fn Family.names(self) -> List<Text> {
   claim result.size == @size()
+  claim every position, name in result { name == @name_at(position) }
   claim every name: Text { result.has(name) == @has(name) }
   claim every i in 0..result.size {
     every j in 0..i { result[i] != result[j] }
@@ -71,6 +76,11 @@ pub fn Family.names(self) -> List<Text> {
 
 pub fn Family.has(self, name: Str) -> Bool { @people.find(name) is not none }
 
+pub spec fn Family.name_at(self, position: Int) -> Str {
+  person = @people.by_id.values.get(position) else return ""
+  person.name
+}
+
 pub spec fn Family.is_parent(self, parent: Str, child: Str) -> Bool {
   @people.find(parent) is some(above)
     and @people.find(child) is some(below)
@@ -79,7 +89,7 @@ pub spec fn Family.is_parent(self, parent: Str, child: Str) -> Bool {
 
 pub fn Family.position_of(self, name: Str) -> Size {
   claim fails == not @has(name)
-  claim if succeeds { result < @size() and @names()[result] == name }
+  claim if succeeds { result < @size() and @name_at(result) == name }
 
   id = @people.find(name) else fail Refusal.unknown_heir(name)
   @people.by_id.position_of(id)
@@ -90,7 +100,7 @@ pub fn Family.children_of(self, position: Size) -> List<Size> {
   require position < @size()
   claim every child in result { position < child < @size() }
   claim every child in 0..@size() {
-    result.has(child) == @is_parent(@names()[position], @names()[child])
+    result.has(child) == @is_parent(@name_at(position), @name_at(child))
   }
 
   claim every i in 0..result.size {

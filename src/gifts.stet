@@ -2,6 +2,7 @@
 
 import ./family { Family }
 import ./fractions { Fraction }
+import ./ratios { Ratio }
 import ./refusals { Refusal }
 
 // A share of the estate, for one heir or for several to split equally. If one of several drops out
@@ -10,23 +11,63 @@ pub data Gift { share: Fraction, takers: List<Text> }
 
 // A gift whose takers are positions in the family.
 pub type CheckedGift { pub readonly share: Fraction, pub readonly takers: List<Size> }
+  claim not @share.numerator.is_zero() and not @takers.is_empty()
+  claim every i in 0..@takers.size {
+    every j in 0..i { @takers[i] != @takers[j] }
+  }
+
+// True if `checked` holds the same gifts, with each name replaced by its position in the family.
+pub spec fn are_same(checked: [CheckedGift], gifts: [Gift], family: Family) -> Bool {
+  checked.size == gifts.size and every i, gift in gifts {
+    checked[i].share == gift.share and are_positions_of(checked[i].takers, gift.takers, family)
+  }
+}
+
+spec fn are_positions_of(found: [Size], names: [Text], family: Family) -> Bool {
+  found.size == names.size and every i, position in found {
+    position < family.size() and family.name_at(position) == names[i]
+  }
+}
 
 // Fails unless the gifts give away exactly the whole estate, to members of the family.
 pub fn check_all(gifts: [Gift], family: Family) -> List<CheckedGift> {
+  claim if succeeds { are_same(result, gifts, family) }
+  claim if succeeds { total_of(gifts).equals(ratios.ratio(1, 1)) }
+
   var checked = List<CheckedGift>(), total = Fraction(0, 1)
   for index, gift in gifts {
+    invariant are_same(checked, gifts[..index], family)
+    invariant ratios.of(total).equals(total_of(gifts[..index]))
+
     if gift.takers.is_empty() or gift.share.numerator.is_zero() { fail Refusal.empty_gift(index) }
     checked.push(CheckedGift { share: gift.share, takers: positions(gift.takers, family) })
+    spec earlier = ratios.of(total)
     total = total.plus(gift.share)
+    proof ratios.add_to_equals(
+      ratios.of(total),
+      earlier,
+      ratios.of(gift.share),
+      total_of(gifts[..index]),
+      ratios.of(gift.share),
+    )
   }
 
   if total != Fraction(1, 1) { fail Refusal.wrong_total(total) }
   checked
 }
 
+spec fn total_of(gifts: [Gift]) -> Ratio {
+  last = gifts.last() else return ratios.zero()
+  total_of(gifts[..gifts.size - 1]).plus(ratios.of(last.share))
+}
+
 fn positions(takers: [Text], family: Family) -> List<Size> {
+  claim if succeeds { are_positions_of(result, takers, family) }
+
   var found = Set<Size>()
-  for name in takers {
+  for done, name in takers {
+    invariant are_positions_of(found.keys(), takers[..done], family)
+
     // A name that's repeated by mistake would take twice.
     if not found.add(family.position_of(name)) { fail Refusal.duplicate_heir(name) }
   }
