@@ -6,6 +6,7 @@ import ./division { Share }
 import ./family { Family, Heir }
 import ./gifts { CheckedGift, Gift }
 import ./refusals { Refusal }
+import ./succession { Facts }
 
 pub type Timing = timely | late
 
@@ -215,12 +216,19 @@ pub fn Estate.standing(self, heir: Str) -> Standing fails Refusal {
 // Returns who takes what as things stand, in the order that the heirs were entered. Heirs who take
 // nothing are left out.
 pub fn Estate.shares(self) -> List<Share> {
+  claim @facts().are_right_shares(result)
   claim division.is_whole_estate(result)
   claim every share in result {
     if share.taker is :heir(heir) { not @is_passed_over(heir) }
   }
 
   division.divide(@family, @gifts, @family.names().map(heir => @is_passed_over(heir)))
+}
+
+spec fn Estate.facts(self) -> Facts {
+  standings = range_list(0, @family.size()).map(heir => @known_standing(@family.name_at(heir)))
+  is_passed_over = standings.map(standing => standing is :predeceased | :disclaimed(_))
+  Facts { family: @family, gifts: @gifts, is_passed_over }
 }
 
 fn Estate.timing(self, dated: Date) -> Timing {

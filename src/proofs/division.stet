@@ -1,0 +1,153 @@
+// The lemmas that tie each step of the division to src/succession.stet.
+
+part of division
+
+// Lists that have the same members, and no repeats, are the same size.
+proof fn same_size(found: [Size], listed: [Int]) {
+  require every i in 0..found.size {
+    every j in 0..i { found[i] != found[j] }
+  }
+
+  require every i in 0..listed.size {
+    every j in 0..i { listed[i] != listed[j] }
+  }
+
+  require every x in found { listed.has(x) }
+  require every x in listed {
+    any y in found { x == y }
+  }
+
+  claim found.size == listed.size
+
+  if found.last() is some(last) and listed.find(last) is some(at) {
+    same_size(found[..found.size - 1], listed.without(at))
+  }
+}
+
+// True if everyone holds what has come to them once the first `people` have had their turns, apart
+// from those who have passed it on.
+spec fn has_reached(facts: Facts, held: Holdings, people: Int) -> Bool {
+  every heir in 0..facts.family.size() {
+    (heir < people and facts.is_out(heir))
+      or held.amount(heir).equals(facts.received_from(heir, min(heir, people)))
+  }
+}
+
+// True if `shares` lists those of the first `people` who hold something, with what they hold.
+spec fn lists(shares: [Share], held: Holdings, names: [Text], people: Int) -> Bool {
+  holders = range_list(0, people).filter(holder => not held.amount(holder).is_zero())
+  shares.size == holders.size and every i, holder in holders {
+    shares[i].taker is :heir(name)
+      and names.get(holder) == name
+      and ratios.of(shares[i].fraction).equals(held.amount(holder))
+  }
+}
+
+proof fn starts_right(facts: Facts, weights: [Fraction], held: Holdings) {
+  spec exact = weights.map(weight => ratios.of(weight))
+
+  require weights.size == facts.family.size()
+  require every heir, weight in exact { weight.equals(facts.given(heir, facts.gifts)) }
+  require every heir, weight in exact { held.amount(heir).equals(weight.out_of(ratios.sum(exact))) }
+
+  claim ratios.sum(exact).is_zero() == facts.total_given().is_zero()
+  claim has_reached(facts, held, 0)
+
+  total = ratios.sum(exact)
+  ratios.sum_of_equals(exact, facts.everyone().map(heir => facts.given(heir, facts.gifts)))
+  ratios.equals_keep_sign(total, facts.total_given())
+  prove every heir in 0..weights.size {
+    held.amount(heir).equals(facts.received_from(heir, 0))
+  } by {
+    ratios.out_of_equals(exact[heir], total, facts.given(heir, facts.gifts), facts.total_given())
+    ratios.equals_is_transitive(
+      held.amount(heir),
+      exact[heir].out_of(total),
+      facts.received_from(heir, 0),
+    )
+  }
+}
+
+proof fn passes_on(facts: Facts, before: Holdings, after: Holdings, parent: Int) {
+  spec lines = facts.open_children(parent)
+  spec gain = before.amount(parent).split(lines.size)
+
+  require 0 <= parent < facts.family.size()
+    and facts.is_out(parent)
+    and has_reached(facts, before, parent)
+  require every child in lines { parent < child }
+  require every other in 0..facts.family.size() {
+    had = before.amount(other)
+    other == parent
+      or after.amount(other).equals(if lines.has(other) { had.plus(gain) } else { had })
+  }
+
+  claim has_reached(facts, after, parent + 1)
+
+  ratios.split_of_equals(before.amount(parent), facts.received(parent), lines.size)
+  prove every heir in 0..facts.family.size() {
+    (heir <= parent and facts.is_out(heir))
+      or after.amount(heir).equals(facts.received_from(heir, min(heir, parent + 1)))
+  } by {
+    due = facts.received_from(heir, min(heir, parent))
+    ratios.equals_is_transitive(after.amount(heir), before.amount(heir), due)
+    ratios.add_to_equals(
+      after.amount(heir),
+      before.amount(heir),
+      gain,
+      due,
+      facts.received(parent).split(lines.size),
+    )
+  }
+}
+
+proof fn passes_nothing(facts: Facts, held: Holdings, parent: Int) {
+  require 0 <= parent < facts.family.size() and has_reached(facts, held, parent)
+  require not facts.is_out(parent) or held.amount(parent).is_zero()
+  claim has_reached(facts, held, parent + 1)
+
+  gain = facts.received(parent).split(facts.open_children(parent).size)
+  ratios.equals_keep_sign(held.amount(parent), facts.received(parent))
+  prove every heir in 0..facts.family.size() {
+    (heir <= parent and facts.is_out(heir))
+      or held.amount(heir).equals(facts.received_from(heir, min(heir, parent + 1)))
+  } by {
+    due = facts.received_from(heir, min(heir, parent))
+    prove if gain.is_zero() { due.equals(due.plus(gain)) }
+    ratios.equals_is_transitive(held.amount(heir), due, due.plus(gain))
+  }
+}
+
+proof fn ends_right(facts: Facts, held: Holdings, names: [Text], shares: [Share]) {
+  require names.size == facts.family.size()
+    and every heir, name in names { name == facts.family.name_at(heir) }
+  require has_reached(facts, held, names.size) and lists(shares, held, names, names.size)
+  require every heir in 0..names.size {
+    if facts.is_out(heir) { held.amount(heir).is_zero() }
+  }
+
+  claim facts.are_shares_of(shares, facts.everyone().filter(heir => facts.takes(heir)))
+
+  prove every heir in facts.everyone() { facts.takes(heir) == not held.amount(heir).is_zero() } by {
+    ratios.equals_keep_sign(held.amount(heir), facts.received(heir))
+  }
+
+  takers = facts.everyone().filter(heir => facts.takes(heir))
+  prove takers == range_list(0, names.size).filter(holder => not held.amount(holder).is_zero())
+  prove every i, heir in takers { ratios.of(shares[i].fraction).equals(facts.received(heir)) } by {
+    ratios.equals_is_transitive(
+      ratios.of(shares[i].fraction),
+      held.amount(heir),
+      facts.received(heir),
+    )
+  }
+}
+
+proof fn is_listed(facts: Facts, parent: Int, child: Int) {
+  require 0 <= child < facts.family.size()
+    and facts.is_parent(parent, child)
+    and facts.is_open(child)
+  claim facts.open_children(parent).has(child)
+
+  prove facts.everyone()[child] == child
+}

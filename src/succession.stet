@@ -1,0 +1,77 @@
+// Who is entitled to what, as SPEC.md and NOTES.md put it, with no thought for speed. Nothing here
+// runs. The division is proved to give exactly these shares, so keep the two apart.
+
+import ./division { Share }
+import ./family { Family }
+import ./gifts { CheckedGift }
+import ./ratios { Ratio }
+
+// All that the shares depend on. People are known by their positions in the family.
+pub spec data Facts { family: Family, gifts: List<CheckedGift>, is_passed_over: List<Bool> }
+
+// True if `shares` lists everyone who is entitled to something, in order and with that amount.
+pub spec fn Facts.are_right_shares(self, shares: [Share]) -> Bool {
+  if @total_given().is_zero() { return shares.size == 1 and shares[0].taker is :unclaimed }
+  @are_shares_of(shares, @everyone().filter(heir => @takes(heir)))
+}
+
+pub spec fn Facts.are_shares_of(self, shares: [Share], heirs: [Int]) -> Bool {
+  shares.size == heirs.size and every i, heir in heirs {
+    shares[i].taker is :heir(name)
+      and name == @family.name_at(heir)
+      and ratios.of(shares[i].fraction).equals(@received(heir))
+  }
+}
+
+pub spec fn Facts.takes(self, heir: Int) -> Bool {
+  not @is_out(heir) and not @received(heir).is_zero()
+}
+
+// All that comes to a person. If they're passed over, it goes on to their children.
+pub spec fn Facts.received(self, heir: Int) -> Ratio { @received_from(heir, heir) }
+
+// What comes to a person from the gifts, and through any parent among the first `people` people.
+pub spec fn Facts.received_from(self, heir: Int, people: Int) -> Ratio {
+  decreases people
+
+  // Dividing by the total spreads a lapsed gift over the others, in proportion to their sizes.
+  if people <= 0 { return @given(heir, @gifts).out_of(@total_given()) }
+  parent = people - 1
+  from_others = @received_from(heir, parent)
+  lines = @open_children(parent)
+  if not (@is_out(parent) and lines.has(heir)) { return from_others }
+  from_others.plus(@received_from(parent, parent).split(lines.size))
+}
+
+// Each gift is split equally among those of its takers whose lines are open.
+pub spec fn Facts.given(self, heir: Int, gifts: [CheckedGift]) -> Ratio {
+  gift = gifts.last() else return ratios.zero()
+  from_others = @given(heir, gifts[..gifts.size - 1])
+  lines = gift.takers.filter(taker => @is_open(taker))
+  if not lines.any(taker => taker == heir) { return from_others }
+  from_others.plus(ratios.of(gift.share).split(lines.size))
+}
+
+pub spec fn Facts.total_given(self) -> Ratio {
+  ratios.sum(@everyone().map(heir => @given(heir, @gifts)))
+}
+
+pub spec fn Facts.open_children(self, parent: Int) -> [Int] {
+  @everyone().filter(child => @is_parent(parent, child) and @is_open(child))
+}
+
+// A person's line is open if they can take, or one of their descendants can.
+pub spec fn Facts.is_open(self, person: Int) -> Bool {
+  decreases @family.size() - person
+
+  not @is_out(person)
+    or any child in person + 1..@family.size() { @is_parent(person, child) and @is_open(child) }
+}
+
+pub spec fn Facts.is_parent(self, parent: Int, child: Int) -> Bool {
+  @family.is_parent(@family.name_at(parent), @family.name_at(child))
+}
+
+pub spec fn Facts.is_out(self, person: Int) -> Bool { @is_passed_over.get(person) == true }
+
+pub spec fn Facts.everyone(self) -> [Int] { range_list(0, @family.size()) }
