@@ -222,7 +222,15 @@ pub fn Estate.shares(self) -> List<Share> {
     if share.taker is :heir(heir) { not @is_passed_over(heir) }
   }
 
-  division.divide(@family, @gifts, @family.names().map(heir => @is_passed_over(heir)))
+  // Nobody who is next in line is left with nothing, and nobody else takes anything.
+  claim every position, heir in @family.names() {
+    result.any(share => share.taker is :heir(name) and name == heir)
+      == (@facts().is_in_line(position) and not @is_passed_over(heir))
+  }
+
+  shares = division.divide(@family, @gifts, @family.names().map(heir => @is_passed_over(heir)))
+  proof succession.those_in_line_take(@facts(), @family.names(), shares)
+  shares
 }
 
 spec fn Estate.facts(self) -> Facts {

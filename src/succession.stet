@@ -1,6 +1,8 @@
 // Who is entitled to what, as SPEC.md and NOTES.md put it, with no thought for speed. Nothing here
 // runs. The division is proved to give exactly these shares, so keep the two apart.
 
+part proofs/succession
+
 import ./division { Share }
 import ./family { Family }
 import ./gifts { CheckedGift }
@@ -66,6 +68,22 @@ pub spec fn Facts.is_open(self, person: Int) -> Bool {
 
   not @is_out(person)
     or any child in person + 1..@family.size() { @is_parent(person, child) and @is_open(child) }
+}
+
+// True if a gift names this person, or an ancestor with only passed-over people in between. It says
+// nothing of amounts or open lines, so it's a second opinion on the rules above.
+pub spec fn Facts.is_in_line(self, person: Int) -> Bool {
+  decreases person
+
+  is_named(person, @gifts) or any parent in 0..person {
+    @is_parent(parent, person) and @is_out(parent) and @is_in_line(parent)
+  }
+}
+
+spec fn is_named(person: Int, gifts: [CheckedGift]) -> Bool {
+  any gift in gifts {
+    any taker in gift.takers { taker == person }
+  }
 }
 
 pub spec fn Facts.is_parent(self, parent: Int, child: Int) -> Bool {

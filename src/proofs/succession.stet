@@ -1,0 +1,102 @@
+// The lemmas that show that exactly those who are next in line take something.
+
+part of succession
+
+pub proof fn those_in_line_take(facts: Facts, names: [Text], shares: [Share]) {
+  require facts.are_right_shares(shares) and names.size == facts.family.size()
+  require every heir, name in names { name == facts.family.name_at(heir) }
+  require every i in 0..names.size {
+    every j in 0..i { names[i] != names[j] }
+  }
+
+  claim every heir in 0..names.size {
+    shares.any(share => share.taker is :heir(name) and name == names[heir])
+      == (facts.is_in_line(heir) and not facts.is_out(heir))
+  }
+
+  takers = facts.everyone().filter(heir => facts.takes(heir))
+  prove every heir in 0..names.size {
+    facts.takes(heir) == (facts.is_in_line(heir) and not facts.is_out(heir))
+  } by {
+    sign_of_received(facts, heir, heir)
+  }
+
+  prove every heir in 0..names.size { facts.takes(heir) == takers.has(heir) } by {
+    prove facts.everyone()[heir] == heir
+  }
+
+  prove every heir in 0..names.size {
+    if facts.total_given().is_zero() { not facts.takes(heir) }
+  } by {
+    nothing_to_receive(facts, heir, heir)
+  }
+}
+
+proof fn nothing_to_receive(facts: Facts, heir: Int, people: Int) {
+  decreases people
+  claim if facts.total_given().is_zero() { facts.received_from(heir, people).is_zero() }
+
+  if people > 0 {
+    nothing_to_receive(facts, heir, people - 1)
+    nothing_to_receive(facts, people - 1, people - 1)
+  }
+}
+
+proof fn sign_of_received(facts: Facts, heir: Int, people: Int) {
+  require 0 <= people <= heir < facts.family.size()
+  decreases people
+  claim facts.received_from(heir, people).numerator >= 0
+  claim (facts.received_from(heir, people).numerator > 0)
+    == (facts.is_open(heir)
+      and (is_named(heir, facts.gifts) or any parent in 0..people {
+        facts.is_parent(parent, heir) and facts.is_out(parent) and facts.is_in_line(parent)
+      }))
+
+  if people == 0 {
+    amounts = facts.everyone().map(person => facts.given(person, facts.gifts))
+    prove every person in facts.everyone() { facts.given(person, facts.gifts).numerator >= 0 } by {
+      sign_of_given(facts, person, facts.gifts)
+    }
+
+    sign_of_given(facts, heir, facts.gifts)
+    sign_of_sum(amounts, heir)
+  } else {
+    parent = people - 1
+    lines = facts.open_children(parent)
+    sign_of_received(facts, heir, parent)
+    sign_of_received(facts, parent, parent)
+    prove facts.everyone()[heir] == heir
+    prove lines.has(heir) == (facts.is_parent(parent, heir) and facts.is_open(heir))
+    prove if lines.has(heir) { facts.is_open(parent) }
+    sign_of_portion(facts.received_from(heir, parent), facts.received(parent), lines.size)
+  }
+}
+
+proof fn sign_of_given(facts: Facts, heir: Int, gifts: [CheckedGift]) {
+  claim facts.given(heir, gifts).numerator >= 0
+  claim (facts.given(heir, gifts).numerator > 0) == (facts.is_open(heir) and is_named(heir, gifts))
+
+  if gifts.last() is some(gift) {
+    earlier = gifts[..gifts.size - 1]
+    lines = gift.takers.filter(taker => facts.is_open(taker))
+    sign_of_given(facts, heir, earlier)
+    sign_of_portion(facts.given(heir, earlier), ratios.of(gift.share), lines.size)
+  }
+}
+
+proof fn sign_of_portion(had: Ratio, amount: Ratio, count: Int) {
+  spec total = had.plus(amount.split(count))
+  claim if had.numerator >= 0 and amount.numerator >= 0 and count > 0 {
+    total.numerator >= 0 and total.is_zero() == (had.is_zero() and amount.is_zero())
+  }
+}
+
+proof fn sign_of_sum(amounts: [Ratio], at: Int) {
+  require every amount in amounts { amount.numerator >= 0 }
+  claim ratios.sum(amounts).numerator >= 0
+  claim if 0 <= at < amounts.size and not amounts[at].is_zero() {
+    not ratios.sum(amounts).is_zero()
+  }
+
+  if amounts.size > 0 { sign_of_sum(amounts[..amounts.size - 1], at) }
+}
