@@ -1,0 +1,104 @@
+// Runs several handlers for two estates through random days, entries and failures, and compares
+// each run with a checklist that has a line for every reminder.
+
+import clock { FakeClock }
+import disclaimers { Deadline, Estate, Fraction, Gift, Heir, History, Reminder }
+import error
+import json
+import random
+import time { Date }
+import zone { Zone }
+
+port Mail {
+  send(handler: Str, reminder: Reminder) -> Bool
+}
+
+// Loses about a third of what it's given.
+shared type Outbox { rng: random.Rng, calls: List<Call> = [] }
+data Call { handler: Text, reminder: Reminder, is_sent: Bool }
+
+Outbox is Mail {
+  fn send(edit self, handler: Str, reminder: Reminder) -> Bool {
+    is_sent = @rng.below(3) > 0
+    @calls.push(Call { handler, reminder, is_sent })
+    is_sent
+  }
+}
+
+fn mail(handler: Str, reminder: Reminder) {
+  if not Mail.send(handler, reminder) { fail error.unavailable("the mail server is down") }
+}
+
+const heirs: List<Text> = ["Ann", "Bo", "Cy"]
+
+// A test's clock starts on 2027-03-01, and the deadline for disclaimers is nine days later.
+fn new_estate(name: Str) -> Estate {
+  will = [Gift { share: Fraction(1, 1), takers: heirs }]
+  Estate(name, Date { year: 2026, month: 6, day: 10 }, heirs.map(heir => Heir { name: heir }), will)
+}
+
+data Line { estate: Text, deadline: Deadline, handler: Text, days_before: Size }
+
+// Returns the lines whose day has come, and that haven't been ticked off.
+fn owed(reminder: Reminder, handler: Str, days_before: [Size], ticked: [Line]) -> List<Line> {
+  lines = days_before.map(days => Line {
+    estate: reminder.estate,
+    deadline: reminder.deadline,
+    handler,
+    days_before: days,
+  })
+
+  lines.filter(line => reminder.days_left <= line.days_before and not ticked.has(line))
+}
+
+test "each run tries exactly the reminders that are owed" (seed: u64)
+    with Mail = Outbox { rng: random.new(seed) }, Clock = FakeClock.new() {
+  var rng = random.new(~seed), estates = [new_estate("Lind"), new_estate("Okafor")]
+  var sent = History(), ticked = List<Line>(), handlers = Map<Text, List<Size>>()
+  for name in 0..=rng.below(5) {
+    handlers["{name}"] = List.filled_by(1 + rng.below(4), _ => rng.below(12))
+  }
+
+  disclaimers.with_scheduler(Zone.new_utc(), (edit scheduler) => {
+    for name, days_before in handlers {
+      scheduler.register(name, days_before, reminder => mail(name, reminder))
+    }
+
+    for step in 0..30 {
+      edit estate = estates[rng.below(2)]
+      today = time.date(Clock.now())
+      match rng.below(8) {
+        0 => _ = estate.disclaim(heirs[rng.below(3)], today)
+        1 => _ = estate.add_notice("{step}", today, :days(1 + rng.below(6)))
+        2 => sent = json.decode<History>(json.encode(sent))
+        else => {}
+      }
+
+      var due = List<(Text, Reminder)>()
+      for deadline in estate.deadlines() {
+        days_left = Size.of(deadline.date.day_number() - today.day_number()) else continue
+        reminder = Reminder { estate: estate.name, deadline, days_left }
+        for name, days_before in handlers {
+          if not owed(reminder, name, days_before, ticked).is_empty() { due.push((name, reminder)) }
+        }
+      }
+
+      Mail.calls.clear()
+      attempts = scheduler.run_due(estate, edit sent)
+      expect Mail.calls.map(call => (call.handler, call.reminder)) == due
+      expect attempts.map(attempt => Call {
+        handler: attempt.handler,
+        reminder: attempt.reminder,
+        is_sent: attempt.outcome is :sent,
+      }) == Mail.calls
+
+      for call in Mail.calls {
+        if call.is_sent {
+          ticked.append(owed(call.reminder, call.handler, handlers[call.handler], ticked))
+        }
+      }
+
+      Clock.ms += (rng.below(3) * rng.below(30) * 1h).ms()
+    }
+  })
+}
