@@ -77,6 +77,10 @@ add a calendar entry. `run_due(estate, edit history)` runs what's due now, so ca
 a day for each estate. A handler that fails with an `error.Error` is tried again on each later call,
 until its deadline passes at midnight in the scheduler's time zone.
 
+A handler that's still waiting at that midnight is interrupted. If the machine sleeps past it, or its
+clock is set forward, that happens within a second of running again, so a wait that ends inside that
+second can still send. `register`'s `check_every` changes the second.
+
 Save the History after each call. If the program stops before that, or a handler fails after it has
 sent something, the reminder goes out again.
 

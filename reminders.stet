@@ -26,7 +26,7 @@ pub type Outcome = sent | failed(error.Error) | interrupted
 
 pub data Attempt { handler: Text, reminder: Reminder, outcome: Outcome }
 
-type Registration { name: Text, days_before: List<Size>, handler: Handler }
+type Registration { name: Text, days_before: List<Size>, handler: Handler, check_every: Duration }
 
 pub type Scheduler { time_zone: Zone, registrations: List<Registration> = [] }
 
@@ -43,23 +43,33 @@ pub fn with_scheduler<R: Owned, E>(
 }
 
 // Has `handler` run that many days before each deadline, once for each number in `days_before`. A
-// History knows the handler by `name`, so keep that the same from one run to the next.
-pub fn Scheduler.register(edit self, name: Str, days_before: [Size], take handler: Handler)
-    fails Refusal {
+// History knows the handler by `name`, so keep that the same from one run to the next. While the
+// handler waits, the clock is read once per `check_every`, in case the machine has slept past the
+// deadline.
+pub fn Scheduler.register(
+  edit self,
+  name: Str,
+  days_before: [Size],
+  take handler: Handler,
+  check_every: Duration = 1s,
+) fails Refusal {
+  require check_every > 0s
+
   if days_before.is_empty() { fail Refusal.no_reminder_days(name) }
   if @registrations.any(other => other.name == name) { fail Refusal.duplicate_handler(name) }
-  @registrations.push(Registration { name, days_before, handler })
+  @registrations.push(Registration { name, days_before, handler, check_every })
 }
 
 // Runs each reminder that's due, the nearest deadline first, and returns how each went. One that
 // isn't sent stays due, so the next call tries it again, unless its deadline has passed.
 pub fn Scheduler.run_due(self, estate: Estate, edit sent: History) -> List<Attempt>
     uses Clock, tasks {
-  claim before run_within(_, reminder, limit) {
+  claim before Registration.run_within(_, reminder, started, limit) {
     reminder.estate == estate.name
       and estate.is_deadline(reminder.deadline)
       and last Clock.now returned now
       and @time_zone.to_local(now).date <= reminder.deadline.date
+      and started == now
       and runs_out_with_day(limit, now, reminder.deadline.date, @time_zone)
   }
 
@@ -79,9 +89,10 @@ pub fn Scheduler.run_due(self, estate: Estate, edit sent: History) -> List<Attem
 
 // This reads the clock for itself, since the handlers before it may have run past midnight.
 fn Registration.run_if_due(self, series: Series, time_zone: Zone, edit sent: History) -> Attempt? {
-  claim before run_within(_, reminder, limit) {
+  claim before Registration.run_within(_, reminder, started, limit) {
     last Clock.now returned now
       and time_zone.to_local(now).date <= reminder.deadline.date
+      and started == now
       and runs_out_with_day(limit, now, reminder.deadline.date, time_zone)
   }
 
@@ -105,16 +116,31 @@ fn Registration.run_if_due(self, series: Series, time_zone: Zone, edit sent: His
 
   days_left = series.deadline.date.day_number() - today.day_number()
   reminder = Reminder { estate: series.estate, deadline: series.deadline, days_left }
-  outcome = run_within(@handler, reminder, time_left(series.deadline.date, time_zone, now))
+  outcome = @run_within(reminder, now, time_left(series.deadline.date, time_zone, now))
   if outcome is :sent { history.record_sent(edit sent, series, today) }
   Attempt { handler: @name, reminder, outcome }
 }
 
 // The limit keeps a handler that started in time from waiting until it's too late, and sending
 // then.
-fn run_within(handler: Handler, reminder: Reminder, limit: Duration) -> Outcome {
+fn Registration.run_within(self, reminder: Reminder, started: Moment, limit: Duration) -> Outcome {
+  (outcome, _) = tasks.race(
+    () => outcome_of(@handler, reminder, limit),
+    () => watch_clock_until(started + limit, @check_every),
+  )
+
+  outcome
+}
+
+fn outcome_of(handler: Handler, reminder: Reminder, limit: Duration) -> Outcome {
   ending = tasks.within(limit, () => handler(reminder)) catch e { return :failed(e) }
   if ending is :whole(_) { :sent } else { :interrupted }
+}
+
+// A time limit doesn't count the time that the machine is asleep, or notice when its clock is set.
+// This does, at its next check. `clock.sleep_until` would need another grant from every caller.
+fn watch_clock_until(end: Moment, check_every: Duration) {
+  while tasks.sleep(check_every) is :woke and Clock.now() < end {}
 }
 
 fn time_left(deadline: Date, time_zone: Zone, now: Moment) -> Duration {

@@ -128,6 +128,34 @@ test "a handler that's waiting at midnight sends nothing, and no other starts" {
   expect Mail.texts.is_empty()
 }
 
+test "a waiting handler sends nothing if the machine sleeps until after the deadline" {
+  var sent = History()
+  set_clock("2027-02-26T17:00:00-06:00")
+
+  // The machine wakes a moment after midnight, or days after, with two seconds of the wait left.
+  Clock.jump_after(118s, each(55h - 118s, 5 * 24h))
+  with_scheduler(chicago(), (edit scheduler) => {
+    scheduler.register("slow", [7], reminder => {
+      _ = tasks.sleep(2m)
+      _ = Mail.send("{reminder}")
+    })
+
+    expect describe(scheduler.run_due(two_undecided(), edit sent)) == "interrupted"
+  })
+
+  expect Mail.texts.is_empty()
+}
+
+test "a waiting handler carries on if the machine wakes in time" {
+  var sent = History()
+  set_clock("2027-02-26T17:00:00-06:00")
+  Clock.jump_after(30s, 55h - 5m)
+  with_scheduler(chicago(), (edit scheduler) => {
+    scheduler.register("slow", [7], _ => _ = tasks.sleep(2m))
+    expect describe(scheduler.run_due(two_undecided(), edit sent)) == "sent sent"
+  })
+}
+
 // Runs a handler that waits for as long as it's allowed to, and returns when it was stopped.
 fn when_stopped(zone_name: Str, deadline: Str, started: Str) -> Text {
   office = tzdata.load(zone_name) else panic("tzdata has {zone_name}")
@@ -140,7 +168,7 @@ fn when_stopped(zone_name: Str, deadline: Str, started: Str) -> Text {
   var sent = History()
   set_clock(started)
   with_scheduler(office, (edit scheduler) => {
-    scheduler.register("slow", [365], _ => _ = tasks.sleep(400 * 24h))
+    scheduler.register("slow", [365], _ => _ = tasks.sleep(400 * 24h), check_every: 1h)
     attempt = scheduler.registrations[0].run_if_due(series, office, edit sent)
     if attempt?.outcome is not some(:interrupted) { panic("the handler wasn't interrupted") }
   })
