@@ -132,11 +132,11 @@ test "a waiting handler sends nothing if the machine sleeps until after the dead
   var sent = History()
   set_clock("2027-02-26T17:00:00-06:00")
 
-  // The machine wakes a moment after midnight, or days after, with two seconds of the wait left.
-  Clock.jump_after(118s, each(55h - 118s, 5 * 24h))
+  // The machine wakes a moment after midnight, or days after, with 1.5 seconds of the wait left.
+  Clock.jump_after(1.5s, each(55h - 1.5s, 5 * 24h))
   with_scheduler(chicago(), (edit scheduler) => {
     scheduler.register("slow", [7], reminder => {
-      _ = tasks.sleep(2m)
+      _ = tasks.sleep(3s)
       _ = Mail.send("{reminder}")
     })
 
