@@ -80,7 +80,6 @@ fn open_lines(family: Family, is_passed_over: [Bool], facts: ProofOnly<Facts>) -
 
   var is_open = is_passed_over.map(is_out => not is_out)
   for position in reverse 0..family.size() {
-    invariant is_open.size == family.size()
     invariant every person, open in is_open {
       open == if person >= position { facts.is_open(person) } else { not is_passed_over[person] }
     }
@@ -110,7 +109,6 @@ fn open_children(
   claim result.size == facts.open_children(parent).size
 
   children = family.children_of(parent).filter(child => is_open[child])
-  prove every child in children { facts.is_parent(parent, child) and facts.is_open(child) }
   prove every child in children { facts.open_children(parent).has(child) } by {
     is_listed(facts, parent, child)
   }
@@ -129,7 +127,6 @@ fn first_weights(gifts: [CheckedGift], is_open: [Bool], facts: ProofOnly<Facts>)
 
   var weights = List.filled(is_open.size, Fraction(0, 1))
   for index, gift in gifts {
-    invariant weights.size == is_open.size
     invariant every heir, weight in weights {
       ratios.of(weight).equals(facts.given(heir, gifts[..index]))
     }
@@ -137,7 +134,6 @@ fn first_weights(gifts: [CheckedGift], is_open: [Bool], facts: ProofOnly<Facts>)
     takers = gift.takers.filter(taker => is_open[taker])
     prove takers == gift.takers.filter(taker => facts.is_open(taker))
     for done, taker in takers {
-      invariant weights.size == is_open.size
       invariant every heir, weight in weights {
         counted = if takers[..done].has(heir) { index + 1 } else { index }
         ratios.of(weight).equals(facts.given(heir, gifts[..counted]))

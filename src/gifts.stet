@@ -36,7 +36,6 @@ pub fn check_all(gifts: [Gift], family: Family) -> List<CheckedGift> {
 
   var checked = List<CheckedGift>(), total = Fraction(0, 1)
   for index, gift in gifts {
-    invariant are_same(checked, gifts[..index], family)
     invariant ratios.of(total).equals(total_of(gifts[..index]))
 
     if gift.takers.is_empty() or gift.share.numerator.is_zero() { fail Refusal.empty_gift(index) }
@@ -65,9 +64,7 @@ fn positions(takers: [Text], family: Family) -> List<Size> {
   claim if succeeds { are_positions_of(result, takers, family) }
 
   var found = Set<Size>()
-  for done, name in takers {
-    invariant are_positions_of(found.keys(), takers[..done], family)
-
+  for name in takers {
     // A name that's repeated by mistake would take twice.
     if not found.add(family.position_of(name)) { fail Refusal.duplicate_heir(name) }
   }

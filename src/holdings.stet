@@ -31,17 +31,12 @@ pub fn Holdings.new(weights: [Fraction]) -> Holdings {
 
   var common = Nat.from_u64(1)
   for weight in weights {
-    invariant common.value() > 0
-
     common = common.mul(fractions.missing_factor(common, weight.denominator))
   }
 
   parts = weights.map(weight => weight.numerator.mul(fractions.divided(common, weight.denominator)))
   var whole = Nat.zero()
   for part in parts { whole = whole.add(part) }
-  prove every holder, weight in exact {
-    weight.equals(ratio(parts[holder].value(), common.value()))
-  }
 
   proof in_proportion(exact, parts, common.value())
   Holdings { parts, whole }

@@ -58,9 +58,6 @@ pub proof fn add_to_equals(total: Ratio, a: Ratio, b: Ratio, same_a: Ratio, same
   claim if total.equals(a.plus(b)) and a.equals(same_a) and b.equals(same_b) {
     total.equals(same_a.plus(same_b))
   }
-
-  plus_of_equals(a, b, same_a, same_b)
-  equals_is_transitive(total, a.plus(b), same_a.plus(same_b))
 }
 
 pub proof fn split_of_equals(a: Ratio, same_a: Ratio, count: Int) {

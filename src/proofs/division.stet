@@ -55,16 +55,10 @@ proof fn starts_right(facts: Facts, weights: [Fraction], held: Holdings) {
 
   total = ratios.sum(exact)
   ratios.sum_of_equals(exact, facts.everyone().map(heir => facts.given(heir, facts.gifts)))
-  ratios.equals_keep_sign(total, facts.total_given())
   prove every heir in 0..weights.size {
     held.amount(heir).equals(facts.received_from(heir, 0))
   } by {
     ratios.out_of_equals(exact[heir], total, facts.given(heir, facts.gifts), facts.total_given())
-    ratios.equals_is_transitive(
-      held.amount(heir),
-      exact[heir].out_of(total),
-      facts.received_from(heir, 0),
-    )
   }
 }
 

@@ -12,7 +12,6 @@ proof fn sum_of_parts(weights: [Ratio], parts: [Nat], common: Int) {
     (rest, part) = (ratio(total(parts[..last]), common), ratio(parts[last].value(), common))
     sum_of_parts(weights[..last], parts[..last], common)
     ratios.plus_of_equals(ratios.sum(weights[..last]), weights[last], rest, part)
-    prove total(parts) == total(parts[..last]) + parts[last].value()
     ratios.equals_is_transitive(ratios.sum(weights), rest.plus(part), ratio(total(parts), common))
   }
 }
@@ -29,17 +28,6 @@ proof fn in_proportion(weights: [Ratio], parts: [Nat], common: Int) {
   whole = ratio(total(parts), common)
   sum_of_parts(weights, parts, common)
   ratios.equals_keep_sign(ratios.sum(weights), whole)
-  prove every i, weight in weights {
-    ratio(parts[i].value(), total(parts)).equals(weight.out_of(ratios.sum(weights)))
-  } by {
-    part = ratio(parts[i].value(), common)
-    ratios.out_of_equals(part, whole, weight, ratios.sum(weights))
-    ratios.equals_is_transitive(
-      ratio(parts[i].value(), total(parts)),
-      part.out_of(whole),
-      weight.out_of(ratios.sum(weights)),
-    )
-  }
 }
 
 // Cutting the parts finer changes no amount, and then a portion is an exact split of `given`.

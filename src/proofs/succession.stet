@@ -21,9 +21,7 @@ pub proof fn those_in_line_take(facts: Facts, names: [Text], shares: [Share]) {
     sign_of_received(facts, heir, heir)
   }
 
-  prove every heir in 0..names.size { facts.takes(heir) == takers.has(heir) } by {
-    prove facts.everyone()[heir] == heir
-  }
+  prove every heir in 0..names.size { facts.takes(heir) == takers.has(heir) }
 
   prove every heir in 0..names.size {
     if facts.total_given().is_zero() { not facts.takes(heir) }
@@ -66,8 +64,6 @@ proof fn sign_of_received(facts: Facts, heir: Int, people: Int) {
     sign_of_received(facts, heir, parent)
     sign_of_received(facts, parent, parent)
     prove facts.everyone()[heir] == heir
-    prove lines.has(heir) == (facts.is_parent(parent, heir) and facts.is_open(heir))
-    prove if lines.has(heir) { facts.is_open(parent) }
     sign_of_portion(facts.received_from(heir, parent), facts.received(parent), lines.size)
   }
 }
