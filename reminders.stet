@@ -102,6 +102,7 @@ fn Registration.run_if_due(self, series: Series, time_zone: Zone, edit sent: His
   }
 
   // The handler is tried exactly when it's due, and a success isn't repeated that day.
+  claim Registration.run_within.calls.size == if result is none { 0 } else { 1 }
   claim any Clock.now returned now {
     today = time_zone.to_local(now).date
     (result is not none) == history.is_due(old sent, series, @days_before, today)
