@@ -21,6 +21,8 @@
 5. Nothing goes to someone who died first or disclaimed in time.
 6. No reminder runs after its deadline has passed, not even as a retry.
 7. A reminder that fails is tried again while there's time, and one that succeeded isn't repeated.
+8. A share that's passed over goes to the heir's descendants, or else to the other takers.
+9. A notice changes no share, and neither a notice nor a new heir changes anyone's standing.
 
 ## Other rules
 - A disclaimer on the day of the deadline is timely. Its date decides, and not when it's entered, so
@@ -28,6 +30,8 @@
 - Of an heir's disclaimers, the earliest counts. None can be withdrawn.
 - A descendant may disclaim before any share has come to them. They get reminders too, since a
   parent could disclaim on the last day.
+- An heir whose only disclaimers are late keeps their deadline and its reminders, since an earlier
+  disclaimer may still be entered.
 - Recording that an heir died first overrides any disclaimer of theirs. An heir who died after the
   decedent still takes.
 - Names are compared exactly, so two heirs with the same name need something to tell them apart.

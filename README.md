@@ -77,32 +77,71 @@ add a calendar entry. `run_due(estate, edit history)` runs what's due now, so ca
 a day for each estate. A handler that fails with an `error.Error` is tried again on each later call,
 until its deadline passes at midnight in the scheduler's time zone.
 
-A handler that's still waiting at that midnight is interrupted. If the machine sleeps past it, or its
-clock is set forward, that happens within a second of running again, so a wait that ends inside that
-second can still send. `register`'s `check_every` changes the second.
+A handler that's still waiting at that midnight is interrupted. If the machine sleeps past midnight,
+or its clock is set forward, the scheduler notices within a second, and only a wait that ends inside
+that second can still send. To change that interval, pass `check_every` to `register`.
 
 Save the History after each call. If the program stops before that, or a handler fails after it has
 sent something, the reminder goes out again.
 
 ## What's proved
-These hold for every call that returns.
+These hold for every call that returns. They take the claims of Stet's own libraries as given.
+
+**Dates**
 - The disclaimer deadline is the same day nine months after the death, or that month's last day. A
   creditor window closes its period after its notice.
-- A disclaimer is timely exactly when it's dated on or before the deadline. It's refused only for an
-  unknown heir, one who died first, or a date before the death.
+- `deadlines()` lists each window's close, and the deadline of each heir who is eligible or only
+  disclaimed late. It lists each once, in order of date, and nothing else.
+
+**Entries**
+- An estate holds just the heirs, parents and gifts that were entered, and its gifts add up to 1.
+  Every heir starts out eligible, including one who is added later.
+- A disclaimer is timely exactly when it's dated on or before the deadline. Of an heir's
+  disclaimers, timely or late, the earliest counts.
+- A disclaimer or a death changes nobody else's standing. A new heir changes no standing, and a
+  notice changes no standing, no share and no other window.
+- A later entry is refused exactly when it's one of these, and then the estate stays as it was:
+  - a disclaimer by an unknown heir or one who died first, or dated before the death
+  - the death of an unknown heir
+  - a new heir whose name is taken, or who has an unknown parent
+  - a notice whose name is taken, that's dated before the death, or whose window outlasts 9999
+
+**Shares**
+- Each share is exactly what the rule under "An estate" gives, for any family and gifts, and after
+  any entries. src/succession.stet is that rule as the proof reads it.
+- An heir takes something exactly when they're next in line, and haven't died first or disclaimed in
+  time. Next in line means named in a gift, or descended from someone who is, with that ancestor and
+  everyone in between passed over.
+- The shares add up to exactly 1.
 - A late disclaimer changes no share.
 - A timely disclaimer gives the same shares as recording that the heir died first.
-- The shares add up to exactly 1, and none goes to someone who died first or disclaimed in time.
-- A refused entry leaves the estate as it was.
-- Each attempt at a reminder reads the clock, and starts its handler only if the deadline's day
-  hasn't ended. An attempt that doesn't succeed leaves the History as it was.
+
+**Reminders**
+- A run only attempts reminders for its estate's listed deadlines. Each attempt reads the clock, and
+  goes ahead only if the deadline's day hasn't ended in the scheduler's time zone.
+- The time limit that's worked out for an attempt ends at the very moment that day does. This covers
+  deadlines in the years 1 to 9997. Enforcing the limit is only tested.
+- When a run comes to a handler and a deadline, it makes one attempt exactly if the deadline hasn't
+  passed, one of the handler's days has come, and nothing has been sent since that day began. That a
+  run comes to every one is only tested.
+- A success is recorded in the History for that handler, estate and deadline alone. Any other
+  outcome leaves the History as it was.
+
+## What's checked on every call
+- That dividing by a greatest common divisor leaves no remainder. The big-number library doesn't
+  prove its `gcd`, so a wrong one would panic, and not give a wrong share.
 
 ## What's only tested
-- Who gets how much: per stirpes division and lapsed gifts are compared with a slow model on random
-  families, which also checks that nobody loses by another heir's disclaimer.
-- That fractions are in lowest terms. That reducing one leaves no remainder is checked on every call.
-- Which deadlines are listed, and that each reminder runs when it's due, is retried, and isn't
-  repeated. That includes a simulation with lost mail and a clock that jumps.
-- That a handler which is still waiting at midnight has its waits canceled. Work that doesn't wait,
-  or that another server has already received, can't be stopped.
+- That the proved rule is the one that was meant: shares, standings and deadlines are compared with
+  a separate slow model after each of 40 random entries, in families of up to ten. That also checks
+  that nobody loses by another heir's death or disclaimer.
+- That `Estate(…)` accepts a valid estate, which reason a refusal gives, and that fractions are in
+  lowest terms.
+- That a run comes to every handler and deadline, so that a failed reminder is retried, and that the
+  handler is called and its outcome reported truly. Runs are compared with a checklist over random
+  days and failures, with the History saved and loaded in between. There's also a simulation with
+  lost mail and a clock that jumps.
+- That a handler which is still waiting at midnight has its waits canceled, to the millisecond, even
+  on a day when the clocks change, and within a second if the machine was asleep. Work that doesn't
+  wait, or that another server has already received, can't be stopped.
 - Size: families of 45,000 people or 1,000 generations take under a second.
