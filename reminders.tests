@@ -128,6 +128,19 @@ test "a handler that's waiting at midnight sends nothing, and no other starts" {
   expect Mail.texts.is_empty()
 }
 
+test "a handler doesn't start if midnight comes while it waits for its turn" {
+  var sent = History()
+  (office, estate) = (chicago(), two_undecided())
+  set_clock("2027-02-28T23:59:59.999-06:00")
+  simulate(only: [], () => with_scheduler(office, (edit scheduler) => {
+    scheduler.register("email", [7], reminder => {
+      if office.to_local(Clock.now()).date > reminder.deadline.date { panic("it started late") }
+    })
+
+    _ = scheduler.run_due(estate, edit sent)
+  }))
+}
+
 test "a waiting handler sends nothing if the machine sleeps until after the deadline" {
   var sent = History()
   set_clock("2027-02-26T17:00:00-06:00")
