@@ -125,16 +125,21 @@ fn Registration.run_if_due(self, series: Series, time_zone: Zone, edit sent: His
 // The limit keeps a handler that started in time from waiting until it's too late, and sending
 // then.
 fn Registration.run_within(self, reminder: Reminder, started: Moment, limit: Duration) -> Outcome {
+  end = started + limit
   (outcome, _) = tasks.race(
-    () => outcome_of(@handler, reminder, limit),
-    () => watch_clock_until(started + limit, @check_every),
+    () => outcome_of(@handler, reminder, end),
+    () => watch_clock_until(end, @check_every),
   )
 
   outcome
 }
 
-fn outcome_of(handler: Handler, reminder: Reminder, limit: Duration) -> Outcome {
-  ending = tasks.within(limit, () => handler(reminder)) catch e { return :failed(e) }
+fn outcome_of(handler: Handler, reminder: Reminder, end: Moment) -> Outcome {
+  // Starting the race lets other tasks run, so the clock is read again. Nothing may wait or start a
+  // task between this and the handler.
+  now = Clock.now()
+  if now >= end { return :interrupted }
+  ending = tasks.within(end - now, () => handler(reminder)) catch e { return :failed(e) }
   if ending is :whole(_) { :sent } else { :interrupted }
 }
 

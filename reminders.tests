@@ -137,7 +137,7 @@ test "a handler doesn't start if midnight comes while it waits for its turn" {
       if office.to_local(Clock.now()).date > reminder.deadline.date { panic("it started late") }
     })
 
-    _ = scheduler.run_due(estate, edit sent)
+    expect not scheduler.run_due(estate, edit sent).is_empty()
   }))
 }
 

@@ -87,6 +87,6 @@ test "in any order of tasks, a handler starts before midnight, and can't wait be
       })
     }
 
-    _ = scheduler.run_due(estate, edit sent)
+    expect not scheduler.run_due(estate, edit sent).is_empty()
   }))
 }
