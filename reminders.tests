@@ -128,6 +128,19 @@ test "a handler that's waiting at midnight sends nothing, and no other starts" {
   expect Mail.texts.is_empty()
 }
 
+test "the mail server isn't blamed for a reminder that midnight interrupted" {
+  var sent = History()
+  set_clock("2027-02-28T23:59:00-06:00")
+  with_scheduler(chicago(), (edit scheduler) => {
+    scheduler.register("slow", [7], reminder => {
+      _ = tasks.sleep(2m)
+      mail(reminder)
+    })
+
+    expect describe(scheduler.run_due(two_undecided(), edit sent)) == "interrupted"
+  })
+}
+
 test "a handler doesn't start if midnight comes while it waits for its turn" {
   var sent = History()
   (office, estate) = (chicago(), two_undecided())
