@@ -227,6 +227,34 @@ test "a canceled run stops, and leaves the rest due" {
   })
 }
 
+type Interruption = nothing | midnight | machine_sleeps | caller_cancels
+
+test "the outcome says what happened, however a handler ends after an interruption" {
+  (interruption, does_fail) = (each(Interruption.all), each(false, true))
+  set_clock(
+    if interruption is :midnight {
+      "2027-02-28T23:59:00-06:00"
+    } else {
+      "2027-02-28T09:00:00-06:00"
+    }
+  )
+  if interruption is :machine_sleeps { Clock.jump_after(1m, 24h) }
+  patience = if interruption is :caller_cancels { 1m } else { forever }
+
+  var sent = History()
+  with_scheduler(chicago(), (edit scheduler) => {
+    scheduler.register("slow", [7], _ => {
+      _ = tasks.sleep(2m)
+      if does_fail { fail error.unavailable("the mail server is down") }
+    })
+
+    attempts = tasks.limit_waits(patience, () => scheduler.run_due(two_undecided(), edit sent))
+    uninterrupted = if does_fail { "failed failed" } else { "sent sent" }
+    expect describe(attempts)
+      == if interruption is :nothing { uninterrupted } else { "interrupted" }
+  })
+}
+
 test "a handler needs a name of its own, and a day to run on" {
   with_scheduler(chicago(), (edit scheduler) => {
     scheduler.register("email", [7], mail)
