@@ -126,21 +126,26 @@ fn Registration.run_if_due(self, series: Series, time_zone: Zone, edit sent: His
 // then.
 fn Registration.run_within(self, reminder: Reminder, started: Moment, limit: Duration) -> Outcome {
   end = started + limit
-  (outcome, _) = tasks.race(
-    () => outcome_of(@handler, reminder, end),
-    () => watch_clock_until(end, @check_every),
-  )
+  (outcome, _) =
+    tasks.race(() => @outcome_before(reminder, end), () => watch_clock_until(end, @check_every))
 
   outcome
 }
 
-fn outcome_of(handler: Handler, reminder: Reminder, end: Moment) -> Outcome {
+fn Registration.outcome_before(self, reminder: Reminder, end: Moment) -> Outcome {
   // Starting the race lets other tasks run, so the clock is read again. Nothing may wait or start a
   // task between this and the handler.
   now = Clock.now()
   if now >= end { return :interrupted }
-  ending = tasks.within(end - now, () => handler(reminder)) catch e { return :failed(e) }
-  if ending is :whole(_) { :sent } else { :interrupted }
+
+  // A handler may fail just because its wait was canceled, so an interruption comes first.
+  :whole(outcome) = tasks.within(end - now, () => @call_handler(reminder)) else return :interrupted
+  outcome
+}
+
+fn Registration.call_handler(self, reminder: Reminder) -> Outcome {
+  @handler(reminder) catch e { return :failed(e) }
+  :sent
 }
 
 // A time limit doesn't count the time that the machine is asleep, or notice when its clock is set.
