@@ -100,6 +100,21 @@ test "a failed reminder holds up no other, and is the only one tried again" {
   expect Mail.texts.last() == "Okafor: Sam may disclaim until 2027-02-28 (6 days left)"
 }
 
+test "the mail goes out though the calendar never answers" {
+  var sent = History()
+  set_clock("2027-02-21T09:00:00-06:00")
+  with_scheduler(chicago(), (edit scheduler) => {
+    scheduler.register("calendar", [7], _ => _ = tasks.sleep(forever), check_every: 1h)
+    scheduler.register("email", [7], mail)
+    _ = scheduler.run_due(two_undecided(), edit sent)
+  })
+
+  expect Mail.texts == [
+    "Okafor: Sam may disclaim until 2027-02-28 (7 days left)",
+    "Okafor: Bo may disclaim until 2027-02-28 (7 days left)",
+  ]
+}
+
 test "a deadline passes at local midnight, even for a retry" {
   var sent = History()
   with_scheduler(chicago(), (edit scheduler) => {
