@@ -1,0 +1,57 @@
+// Mixes handlers that work with ones that fail or never answer, in every order.
+
+import clock { FakeClock }
+import disclaimers { Attempt, Estate, Fraction, Gift, Heir, History }
+import error
+import tasks
+import time { Date }
+import zone { Zone }
+
+type Behavior = works | breaks | hangs | retries_forever
+
+fn behave(behavior: Behavior) {
+  match behavior {
+    :works => _ = tasks.sleep(2s)
+    :breaks => fail error.unavailable("the server is down")
+    :hangs => _ = tasks.sleep(forever)
+    :retries_forever => {
+      while tasks.sleep(1m) is :woke {}
+      fail error.unavailable("the server is still down")
+    }
+  }
+}
+
+// A test's clock starts at 09:00 UTC on 2027-03-01, and the deadline is two days later.
+fn new_estate(name: Str) -> Estate {
+  will = [Gift { share: Fraction(1, 1), takers: ["Ann", "Bo"] }]
+  heirs = [Heir { name: "Ann" }, Heir { name: "Bo" }]
+  Estate(name, Date { year: 2026, month: 6, day: 3 }, heirs, will)
+}
+
+test "every handler has its turn on each of its days, whatever the others do"
+    with Clock = FakeClock.new() {
+  behaviors = [each(Behavior.all), each(Behavior.all), each(Behavior.all)]
+  var sent = History(), attempts = List<Attempt>()
+  first_run = Clock.now()
+  disclaimers.with_scheduler(Zone.new_utc(), (edit scheduler) => {
+    for name, behavior in behaviors {
+      scheduler.register("{name}", [2, 0], _ => behave(behavior), check_every: 1h)
+    }
+
+    for day in 0..4 {
+      Clock.ms += max(first_run + day * 24h - Clock.now(), 0s).ms()
+      for name in ["Lind", "Okafor"] {
+        attempts.append(scheduler.run_due(new_estate(name), edit sent))
+      }
+    }
+  })
+
+  // Each day has four reminders, for two heirs in two estates. Those that aren't sent are retried.
+  for name, behavior in behaviors {
+    own = attempts.filter(attempt => attempt.handler == "{name}")
+    days: List<Size> = if behavior is :works { [2, 0] } else { [2, 1, 0] }
+    expect own.map(attempt => attempt.reminder.days_left)
+      == days.flat_map(day => List.filled(4, day))
+    expect own.all(attempt => (attempt.outcome is :sent) == (behavior is :works))
+  }
+}
