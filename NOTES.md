@@ -23,6 +23,7 @@
 7. A reminder that fails is tried again while there's time, and one that succeeded isn't repeated.
 8. A share that's passed over goes to the heir's descendants, or else to the other takers.
 9. A notice changes no share, and neither a notice nor a new heir changes anyone's standing.
+10. A handler that never answers holds up the others for no more than its `max_wait` each time.
 
 ## Other rules
 - A disclaimer on the day of the deadline is timely. Its date decides, and not when it's entered, so
@@ -40,4 +41,6 @@
 - A notice can't be dated before the death, and the day of the notice isn't counted in its period.
 - If several of a handler's reminder days were missed, one reminder makes up for them all.
 - A History tells estates apart by name, so those that share one need different names.
-- Handlers run one at a time, the nearest deadline first, so a slow one delays the rest.
+- An estate's reminders run in order of deadline, and each deadline's in the order that the handlers
+  were registered.
+- An attempt that midnight or a cancel cuts short is `:interrupted`, even if its handler then fails.

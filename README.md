@@ -77,6 +77,10 @@ add a calendar entry. `run_due(estate, edit history)` runs what's due now, so ca
 a day for each estate. A handler that fails with an `error.Error` is tried again on each later call,
 until its deadline passes at midnight in the scheduler's time zone.
 
+Handlers run one at a time. So that a stuck one can't hold up the rest for good, an attempt that's
+still waiting after five minutes fails, and is tried again like any other. If a handler needs longer,
+pass `max_wait` to `register`.
+
 A handler that's still waiting at that midnight is interrupted. If the machine sleeps past midnight,
 or its clock is set forward, the scheduler notices within a second, and only a wait that ends inside
 that second can still send. To change that interval, pass `check_every` to `register`.

@@ -26,7 +26,13 @@ pub type Outcome = sent | failed(error.Error) | interrupted
 
 pub data Attempt { handler: Text, reminder: Reminder, outcome: Outcome }
 
-type Registration { name: Text, days_before: List<Size>, handler: Handler, check_every: Duration }
+type Registration {
+  name: Text,
+  days_before: List<Size>,
+  handler: Handler,
+  check_every: Duration,
+  max_wait: Duration,
+}
 
 pub type Scheduler { time_zone: Zone, registrations: List<Registration> = [] }
 
@@ -45,19 +51,20 @@ pub fn with_scheduler<R: Owned, E>(
 // Has `handler` run that many days before each deadline, once for each number in `days_before`. A
 // History knows the handler by `name`, so keep that the same from one run to the next. While the
 // handler waits, the clock is read once per `check_every`, in case the machine has slept past the
-// deadline.
+// deadline. An attempt fails if it's still waiting after `max_wait`, so that the others get a turn.
 pub fn Scheduler.register(
   edit self,
   name: Str,
   days_before: [Size],
   take handler: Handler,
   check_every: Duration = 1s,
+  max_wait: Duration = 5m,
 ) fails Refusal {
-  require check_every > 0s
+  require check_every > 0s and max_wait > 0s
 
   if days_before.is_empty() { fail Refusal.no_reminder_days(name) }
   if @registrations.any(other => other.name == name) { fail Refusal.duplicate_handler(name) }
-  @registrations.push(Registration { name, days_before, handler, check_every })
+  @registrations.push(Registration { name, days_before, handler, check_every, max_wait })
 }
 
 // Runs each reminder that's due, the nearest deadline first, and returns how each went. One that
@@ -144,8 +151,18 @@ fn Registration.outcome_before(self, reminder: Reminder, end: Moment) -> Outcome
 }
 
 fn Registration.call_handler(self, reminder: Reminder) -> Outcome {
-  @handler(reminder) catch e { return :failed(e) }
-  :sent
+  ending = tasks.within(@max_wait, () => {
+    @handler(reminder) catch e { return Outcome.failed(e) }
+    :sent
+  })
+
+  :whole(outcome) = ending else return :failed(too_slow(@max_wait))
+  outcome
+}
+
+// The handler may have sent something before it was cut short.
+fn too_slow(max_wait: Duration) -> error.Error {
+  error.outcome_unknown("the handler ran past its max_wait of {max_wait}", :timed_out, :app)
 }
 
 // A time limit doesn't count the time that the machine is asleep, or notice when its clock is set.

@@ -115,6 +115,20 @@ test "the mail goes out though the calendar never answers" {
   ]
 }
 
+test "a handler may take up to its max_wait, and is told of that limit if it needs more" {
+  var sent = History()
+  set_clock("2027-02-21T09:00:00-06:00")
+  with_scheduler(chicago(), (edit scheduler) => {
+    scheduler.register("in time", [7], _ => _ = tasks.sleep(299s))
+    scheduler.register("too slow", [7], _ => _ = tasks.sleep(301s))
+    scheduler.register("allowed longer", [7], _ => _ = tasks.sleep(301s), max_wait: 6m)
+    attempts = scheduler.run_due(two_undecided(), edit sent)
+    expect describe(attempts) == "sent failed sent sent failed sent"
+    expect attempts[1].outcome is :failed(e)
+      and "{e.reason}" == "the handler ran past its max_wait of 300s"
+  })
+}
+
 test "a deadline passes at local midnight, even for a retry" {
   var sent = History()
   with_scheduler(chicago(), (edit scheduler) => {
@@ -209,7 +223,13 @@ fn when_stopped(zone_name: Str, deadline: Str, started: Str) -> Text {
   var sent = History()
   set_clock(started)
   with_scheduler(office, (edit scheduler) => {
-    scheduler.register("slow", [365], _ => _ = tasks.sleep(400 * 24h), check_every: 1h)
+    scheduler.register(
+      "slow",
+      [365],
+      _ => _ = tasks.sleep(400 * 24h),
+      check_every: 1h,
+      max_wait: forever,
+    )
     attempt = scheduler.registrations[0].run_if_due(series, office, edit sent)
     if attempt?.outcome is not some(:interrupted) { panic("the handler wasn't interrupted") }
   })

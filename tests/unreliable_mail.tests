@@ -45,7 +45,13 @@ test "whatever the mail does, no reminder is late or repeated, and a failed one 
   estate = estate_near_deadline()
   var sent = History(), earlier = List<Attempt>()
   simulate(() => disclaimers.with_scheduler(Zone.new_utc(), (edit scheduler) => {
-    scheduler.register("email", [2, 0], reminder => mail(reminder.deadline.date), check_every: 1h)
+    scheduler.register(
+      "email",
+      [2, 0],
+      reminder => mail(reminder.deadline.date),
+      check_every: 1h,
+      max_wait: forever,
+    )
     for _ in 0..16 {
       days_left = days_until(estate.disclaimer_deadline)
       attempts = scheduler.run_due(estate, edit sent)
