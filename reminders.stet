@@ -74,11 +74,14 @@ pub fn Scheduler.run_due(self, estate: Estate, edit sent: History) -> List<Attem
   claim before Registration.run_within(_, reminder, started, limit) {
     reminder.estate == estate.name
       and estate.is_deadline(reminder.deadline)
-      and last Clock.now returned now
-      and @time_zone.to_local(now).date <= reminder.deadline.date
-      and started == now
-      and runs_out_with_day(limit, now, reminder.deadline.date, @time_zone)
+      and Clock.now returned started
+      and @time_zone.to_local(started).date <= reminder.deadline.date
+      and runs_out_with_day(limit, started, reminder.deadline.date, @time_zone)
   }
+
+  // No call of a handler goes around the checks on the time.
+  claim never uses Registration.outcome_before except [Registration.run_within]
+  claim never uses Registration.call_handler except [Registration.outcome_before]
 
   var attempts = List<Attempt>()
   for deadline in estate.deadlines() {
@@ -97,10 +100,9 @@ pub fn Scheduler.run_due(self, estate: Estate, edit sent: History) -> List<Attem
 // This reads the clock for itself, since the handlers before it may have run past midnight.
 fn Registration.run_if_due(self, series: Series, time_zone: Zone, edit sent: History) -> Attempt? {
   claim before Registration.run_within(_, reminder, started, limit) {
-    last Clock.now returned now
-      and time_zone.to_local(now).date <= reminder.deadline.date
-      and started == now
-      and runs_out_with_day(limit, now, reminder.deadline.date, time_zone)
+    Clock.now returned started
+      and time_zone.to_local(started).date <= reminder.deadline.date
+      and runs_out_with_day(limit, started, reminder.deadline.date, time_zone)
   }
 
   claim if not (result is some(attempt) and attempt.outcome is :sent) { identical(sent, old sent) }
@@ -132,6 +134,10 @@ fn Registration.run_if_due(self, series: Series, time_zone: Zone, edit sent: His
 // The limit keeps a handler that started in time from waiting until it's too late, and sending
 // then.
 fn Registration.run_within(self, reminder: Reminder, started: Moment, limit: Duration) -> Outcome {
+  claim before Registration.outcome_before(_, given, until) {
+    given == reminder and until == started + limit
+  }
+
   end = started + limit
   (outcome, _) =
     tasks.race(() => @outcome_before(reminder, end), () => watch_clock_until(end, @check_every))
@@ -140,6 +146,10 @@ fn Registration.run_within(self, reminder: Reminder, started: Moment, limit: Dur
 }
 
 fn Registration.outcome_before(self, reminder: Reminder, end: Moment) -> Outcome {
+  claim before Registration.call_handler(_, given) {
+    given == reminder and last Clock.now returned now and now < end
+  }
+
   // Starting the race lets other tasks run, so the clock is read again. Nothing may wait or start a
   // task between this and the handler.
   now = Clock.now()
