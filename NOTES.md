@@ -11,6 +11,24 @@
   divides per capita at each generation would get other answers.
 - **Is a deadline ever extended?** Never, as the spec words it: not for a weekend, a holiday, or an
   heir who is under 21, though tax law can allow more time for those.
+- **Should a disclaimer with a future date be refused?** It takes effect at once, and ends that
+  heir's reminders, so a mistyped date can hide a deadline. Refusing it would need today's date.
+- **Should an heir with no gift and no parents be refused?** They're accepted and get reminders, but
+  can never take. So forgetting `parents` silently sends a grandchild's share to others.
+- **Is a name enough to tell estates apart in a History?** Of two estates called "Smith" whose
+  "published" windows close on the same day, only the first is reminded. A docket number would
+  settle it, but would change the saved History.
+- **Is five minutes the right default for `max_wait`?** It's for each attempt, so a server that's
+  stuck costs an hour for every twelve reminders, and on a deadline's day that can make others miss
+  it. A shorter one would cut off more handlers that are merely slow.
+- **Is it enough to notice within a second that the machine has slept?** A handler that wakes with
+  less than that left to wait still sends, even days after its deadline, which breaks rule 6. A
+  shorter `check_every` narrows the gap, and no interval closes it.
+- **Should a handler's panic be contained?** It ends the program, so the later reminders aren't sent
+  and the History isn't saved. The alternative is to report it as a failed attempt, and carry on.
+- **Should a reminder that's dated in the future count as sent?** If the clock was wrongly ahead
+  during a run, nothing more goes out for that deadline until after the day that it showed. The
+  alternative repeats a reminder whenever the clock is set back across midnight.
 
 ## What must always hold
 1. An heir's deadline is the same day nine months after the death, or the last day of that month if
@@ -26,8 +44,7 @@
 10. A handler that never answers holds up the others for no more than its `max_wait` each time.
 
 ## Other rules
-- A disclaimer on the day of the deadline is timely. Its date decides, and not when it's entered, so
-  one with a future date takes effect at once.
+- A disclaimer on the day of the deadline is timely. Its date decides, and not when it's entered.
 - Of an heir's disclaimers, the earliest counts. None can be withdrawn.
 - A descendant may disclaim before any share has come to them. They get reminders too, since a
   parent could disclaim on the last day.
@@ -40,7 +57,6 @@
 - An heir may take under several gifts, and through each of their parents. The amounts add up.
 - A notice can't be dated before the death, and the day of the notice isn't counted in its period.
 - If several of a handler's reminder days were missed, one reminder makes up for them all.
-- A History tells estates apart by name, so those that share one need different names.
 - An estate's reminders run in order of deadline, and each deadline's in the order that the handlers
   were registered.
 - An attempt that midnight or a cancel cuts short is `:interrupted`, even if its handler then fails.

@@ -64,9 +64,10 @@ demo/main.stet is a longer example, which `stet build demo/main.stet -o tmp/demo
 A bad entry fails with a `Refusal`, which prints the reason, and changes nothing.
 
 The share of an heir who died first or disclaimed in time goes to their descendants, per stirpes.
-If none is left, it goes to the nearest other takers: brothers and sisters, then the rest of the
-same gift, and then the other gifts in proportion. If nobody at all is left, the estate is
-`:unclaimed`. NOTES.md lists the choices that a lawyer should confirm.
+If none is left, it goes to the nearest other takers: brothers and sisters if it came through a
+parent, then the rest of the same gift, and then the other gifts in proportion. So to keep a share
+among brothers and sisters, name them in one gift, or name their parent. If nobody at all is left,
+the estate is `:unclaimed`. NOTES.md lists the choices that a lawyer should confirm.
 
 The package saves nothing. Keep your entries, and build the estate from them again when your program
 starts, or to correct a mistake.
@@ -77,16 +78,18 @@ add a calendar entry. `run_due(estate, edit history)` runs what's due now, so ca
 a day for each estate. A handler that fails with an `error.Error` is tried again on each later call,
 until its deadline passes at midnight in the scheduler's time zone.
 
-Handlers run one at a time. So that a stuck one can't hold up the rest for good, an attempt that's
-still waiting after five minutes fails, and is tried again like any other. If a handler needs longer,
-pass `max_wait` to `register`.
-
 A handler that's still waiting at that midnight is interrupted. If the machine sleeps past midnight,
-or its clock is set forward, the scheduler notices within a second, and only a wait that ends inside
-that second can still send. To change that interval, pass `check_every` to `register`.
+or its clock is set forward, the scheduler notices within a second. A handler that carries on inside
+that second can still send, however late it is. To change that interval, pass `check_every` to
+`register`.
+
+Handlers run one at a time. So that a stuck one can't hold up the rest for good, an attempt that's
+still waiting after five minutes fails, and is tried again like any other. If a handler needs more
+time, pass `max_wait` to `register`.
 
 Save the History after each call. If the program stops before that, or a handler fails after it has
-sent something, the reminder goes out again.
+sent something, the reminder goes out again. Estates that share a History need different names, or
+one's reminder can be taken for the other's, and never sent.
 
 ## What's proved
 These hold for every call that returns. They take the claims of Stet's own libraries as given.
@@ -121,15 +124,17 @@ These hold for every call that returns. They take the claims of Stet's own libra
 - A timely disclaimer gives the same shares as recording that the heir died first.
 
 **Reminders**
-- A run only attempts reminders for its estate's listed deadlines. Each attempt reads the clock, and
-  goes ahead only if the deadline's day hasn't ended in the scheduler's time zone.
-- The time limit that's worked out for an attempt ends at the very moment that day does. This covers
-  deadlines in the years 1 to 9997. Enforcing the limit is only tested.
+- A run only attempts reminders for its estate's listed deadlines, and only if the clock has said
+  that the deadline's day hasn't ended in the scheduler's time zone.
+- The cutoff that's worked out for an attempt is the very moment that day ends, for deadlines in the
+  years 1 to 9997. A handler is called only if the latest reading of the clock is before the cutoff.
+  That no other task runs after that reading, and that a handler is stopped at the cutoff, are only
+  tested.
 - When a run comes to a handler and a deadline, it makes one attempt exactly if the deadline hasn't
   passed, one of the handler's days has come, and nothing has been sent since that day began. That a
   run comes to every one is only tested.
-- A success is recorded in the History for that handler, estate and deadline alone. Any other
-  outcome leaves the History as it was.
+- A success changes one entry of the History, and any other outcome changes none. That each handler
+  has entries of its own is only tested.
 
 ## What's checked on every call
 - That dividing by a greatest common divisor leaves no remainder. The big-number library doesn't
@@ -145,7 +150,9 @@ These hold for every call that returns. They take the claims of Stet's own libra
   handler is called and its outcome reported truly. Runs are compared with a checklist over random
   days and failures, with the History saved and loaded in between. There's also a simulation with
   lost mail and a clock that jumps.
+- That a handler which hangs fails after its `max_wait`, and the others then have their turn.
 - That a handler which is still waiting at midnight has its waits canceled, to the millisecond, even
   on a day when the clocks change, and within a second if the machine was asleep. Work that doesn't
   wait, or that another server has already received, can't be stopped.
-- Size: families of 45,000 people or 1,000 generations take under a second.
+- Size: a family of 45,000 people in three generations, or of 2,000 people in 1,000 generations,
+  takes under a second.
