@@ -1,6 +1,7 @@
 import clock { FakeClock }
+import sim
 import tzdata
-import ./src/helpers { date, sample_estate }
+import ./src/helpers { date, estate_left_to, sample_estate }
 
 port Mail {
   send(text: Str) within 1m -> accepted | down
@@ -98,6 +99,35 @@ test "a failed reminder holds up no other, and is the only one tried again" {
   })
 
   expect Mail.texts.last() == "Okafor: Sam may disclaim until 2027-02-28 (6 days left)"
+}
+
+test "a handler that panics holds up no other, and is tried again" {
+  sim.allow_panics(1)
+  estate = estate_left_to(["Sam", "Bo"])
+  var sent = History()
+  with_scheduler(chicago(), (edit scheduler) => {
+    scheduler.register("calendar", [7], reminder => {
+      is_sams = reminder.deadline.subject == :disclaimer("Sam")
+      if is_sams and reminder.days_left == 7 { panic("the calendar has a bug") }
+    })
+
+    scheduler.register("email", [7], mail)
+    set_clock("2027-02-21T09:00:00-06:00")
+    attempts = scheduler.run_due(estate, edit sent)
+    expect attempts.map(attempt => attempt.handler) == ["calendar", "email", "calendar", "email"]
+    expect describe(attempts) == "failed sent sent sent"
+    expect attempts[0].outcome is :failed(e) and "{e.reason}" == "the handler panicked"
+
+    set_clock("2027-02-22T09:00:00-06:00")
+    retries = scheduler.run_due(estate, edit sent)
+    expect describe(retries) == "sent" and retries[0].handler == "calendar"
+    expect "{retries[0].reminder}" == "Okafor: Sam may disclaim until 2027-02-28 (6 days left)"
+  })
+
+  expect Mail.texts == [
+    "Okafor: Sam may disclaim until 2027-02-28 (7 days left)",
+    "Okafor: Bo may disclaim until 2027-02-28 (7 days left)",
+  ]
 }
 
 test "the mail goes out though the calendar never answers" {

@@ -25,6 +25,12 @@ pub fn sample_estate(name: Str = "Okafor") -> Estate {
   Estate(name, date("2026-05-31"), heirs, will)
 }
 
+// The takers share one gift of everything. The deadline for disclaimers is 2027-02-28.
+pub fn estate_left_to(takers: List<Text>) -> Estate {
+  will = [Gift { share: Fraction(1, 1), takers }]
+  Estate("Okafor", date("2026-05-31"), takers.map(name => Heir { name }), will)
+}
+
 pub fn describe_shares(estate: Estate) -> Text {
   estate.shares().map(share => "{share.taker} {share.fraction}").join(", ")
 }
