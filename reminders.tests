@@ -293,9 +293,11 @@ test "a canceled run stops, and leaves the rest due" {
 }
 
 type Interruption = nothing | midnight | machine_sleeps | caller_cancels
+type Ending = returns | breaks | panics
 
 test "the outcome says what happened, however a handler ends after an interruption" {
-  (interruption, does_fail) = (each(Interruption.all), each(false, true))
+  (interruption, ending) = (each(Interruption.all), each(Ending.all))
+  if ending is :panics { sim.allow_panics(2) }
   set_clock(
     if interruption is :midnight {
       "2027-02-28T23:59:00-06:00"
@@ -310,11 +312,12 @@ test "the outcome says what happened, however a handler ends after an interrupti
   with_scheduler(chicago(), (edit scheduler) => {
     scheduler.register("slow", [7], _ => {
       _ = tasks.sleep(2m)
-      if does_fail { fail error.unavailable("the mail server is down") }
+      if ending is :breaks { fail error.unavailable("the mail server is down") }
+      if ending is :panics { panic("the handler has a bug") }
     })
 
     attempts = tasks.limit_waits(patience, () => scheduler.run_due(two_undecided(), edit sent))
-    uninterrupted = if does_fail { "failed failed" } else { "sent sent" }
+    uninterrupted = if ending is :returns { "sent sent" } else { "failed failed" }
     expect describe(attempts)
       == if interruption is :nothing { uninterrupted } else { "interrupted" }
   })

@@ -1,13 +1,14 @@
-// Mixes handlers that work with ones that fail or never answer, in every order.
+// Mixes handlers that work with ones that fail, panic or never answer, in every order.
 
 import clock { FakeClock }
 import disclaimers { Attempt, Estate, Fraction, Gift, Heir, History }
 import error
+import sim
 import tasks
 import time { Date }
 import zone { Zone }
 
-type Behavior = works | breaks | hangs | retries_forever
+type Behavior = works | breaks | hangs | retries_forever | panics | hangs_then_panics
 
 fn behave(behavior: Behavior) {
   match behavior {
@@ -18,6 +19,10 @@ fn behave(behavior: Behavior) {
       while tasks.sleep(1m) is :woke {}
       fail error.unavailable("the server is still down")
     }
+    :panics => panic("the handler has a bug")
+    :hangs_then_panics => tasks.each_index(2, _ => {
+      if tasks.sleep(forever) is not :woke { panic("a task of the handler's has a bug") }
+    })
   }
 }
 
@@ -30,6 +35,7 @@ fn new_estate(name: Str) -> Estate {
 
 test "every handler has its turn on each of its days, whatever the others do"
     with Clock = FakeClock.new() {
+  sim.allow_panics(36)  // That's one for every attempt.
   behaviors = [each(Behavior.all), each(Behavior.all), each(Behavior.all)]
   var sent = History(), attempts = List<Attempt>()
   first_run = Clock.now()
@@ -52,6 +58,11 @@ test "every handler has its turn on each of its days, whatever the others do"
     days: List<Size> = if behavior is :works { [2, 0] } else { [2, 1, 0] }
     expect own.map(attempt => attempt.reminder.days_left)
       == days.flat_map(day => List.filled(4, day))
-    expect own.all(attempt => (attempt.outcome is :sent) == (behavior is :works))
+    expect own.all(attempt => match attempt.outcome {
+      :sent => behavior is :works
+      :failed(e) => behavior is not :works
+        and "{e.reason}".contains("panicked") == (behavior is :panics | :hangs_then_panics)
+      :interrupted => false
+    })
   }
 }
