@@ -24,8 +24,6 @@
 - **Is it enough to notice within a second that the machine has slept?** A handler that wakes with
   less than that left to wait still sends, even days after its deadline, which breaks rule 6. A
   shorter `check_every` narrows the gap, and no interval closes it.
-- **Should a handler's panic be contained?** It ends the program, so the later reminders aren't sent
-  and the History isn't saved. The alternative is to report it as a failed attempt, and carry on.
 - **Should a reminder that's dated in the future count as sent?** If the clock was wrongly ahead
   during a run, nothing more goes out for that deadline until after the day that it showed. The
   alternative repeats a reminder whenever the clock is set back across midnight.
@@ -42,6 +40,8 @@
 8. A share that's passed over goes to the heir's descendants, or else to the other takers.
 9. A notice changes no share, and neither a notice nor a new heir changes anyone's standing.
 10. A handler that never answers holds up the others for no more than its `max_wait` each time.
+11. However one handler ends, by failing, hanging or panicking, every other reminder that's due
+    still has its turn while there's time.
 
 ## Other rules
 - A disclaimer on the day of the deadline is timely. Its date decides, and not when it's entered.
@@ -59,4 +59,5 @@
 - If several of a handler's reminder days were missed, one reminder makes up for them all.
 - An estate's reminders run in order of deadline, and each deadline's in the order that the handlers
   were registered.
-- An attempt that midnight or a cancel cuts short is `:interrupted`, even if its handler then fails.
+- An attempt that midnight or a cancel cuts short is `:interrupted`, even if its handler then fails
+  or panics. A handler that runs past its `max_wait` and then panics is reported as having panicked.

@@ -87,6 +87,12 @@ Handlers run one at a time. So that a stuck one can't hold up the rest for good,
 still waiting after five minutes fails, and is tried again like any other. If a handler needs more
 time, pass `max_wait` to `register`.
 
+A handler that panics has failed too, with the error "the handler panicked", and the run carries on.
+The panic's own message and line go to standard error. Running out of stack or memory is contained
+in the same way. **Two kinds of panic can't be contained, and still end the program:** one in an
+`edit self` method of a shared value, such as a provider that your handler calls, and one in an
+`atomic` block.
+
 Save the History after each call. If the program stops before that, or a handler fails after it has
 sent something, the reminder goes out again. Estates that share a History need different names, or
 one's reminder can be taken for the other's, and never sent.
@@ -150,7 +156,8 @@ These hold for every call that returns. They take the claims of Stet's own libra
   handler is called and its outcome reported truly. Runs are compared with a checklist over random
   days and failures, with the History saved and loaded in between. There's also a simulation with
   lost mail and a clock that jumps.
-- That a handler which hangs fails after its `max_wait`, and the others then have their turn.
+- That a handler which panics fails, that one which hangs fails after its `max_wait`, and that the
+  others then have their turn.
 - That a handler which is still waiting at midnight has its waits canceled, to the millisecond, even
   on a day when the clocks change, and within a second if the machine was asleep. Work that doesn't
   wait, or that another server has already received, can't be stopped.

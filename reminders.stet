@@ -18,7 +18,7 @@ pub Reminder is Shown {
   }
 }
 
-// A handler fails to have its reminder tried again.
+// A handler fails to have its reminder tried again. One that panics has failed too.
 pub type Handler = later fn(Reminder) fails error.Error
 
 // A handler is `:interrupted` if its deadline passes while it waits, or the caller is canceled.
@@ -79,9 +79,11 @@ pub fn Scheduler.run_due(self, estate: Estate, edit sent: History) -> List<Attem
       and runs_out_with_day(limit, started, reminder.deadline.date, @time_zone)
   }
 
-  // No call of a handler goes around the checks on the time.
+  // No call of a handler goes around the checks on the time, or runs outside a task of its own.
   claim never uses Registration.outcome_before except [Registration.run_within]
-  claim never uses Registration.call_handler except [Registration.outcome_before]
+  claim never uses Registration.run_isolated except [Registration.outcome_before]
+  claim never uses Registration.call_before except [Registration.run_isolated]
+  claim never uses Registration.call_handler except [Registration.call_before]
 
   var attempts = List<Attempt>()
   for deadline in estate.deadlines() {
@@ -146,28 +148,51 @@ fn Registration.run_within(self, reminder: Reminder, started: Moment, limit: Dur
 }
 
 fn Registration.outcome_before(self, reminder: Reminder, end: Moment) -> Outcome {
+  claim before Registration.run_isolated(_, given, until) { given == reminder and until == end }
+
+  // A handler may fail or panic just because its wait was canceled, so an interruption comes first.
+  ending = tasks.within(end - Clock.now(), () => @run_isolated(reminder, end))
+  :whole(outcome) = ending else return :interrupted
+  outcome
+}
+
+// The handler gets a task of its own, so that a panic ends only this attempt.
+fn Registration.run_isolated(self, reminder: Reminder, end: Moment) -> Outcome {
+  claim before Registration.call_before(_, given, until) { given == reminder and until == end }
+
+  ending = tasks.within(@max_wait, () => {
+    tasks.isolated(() => @call_before(reminder, end))
+  }) catch stop {
+    return if tasks.is_canceled() { :interrupted } else { :failed(stopped(stop.reason)) }
+  }
+
+  :whole(outcome) = ending else return :failed(too_slow(@max_wait))
+  outcome
+}
+
+fn Registration.call_before(self, reminder: Reminder, end: Moment) -> Outcome {
   claim before Registration.call_handler(_, given) {
     given == reminder and last Clock.now returned now and now < end
   }
 
-  // Starting the race lets other tasks run, so the clock is read again. Nothing may wait or start a
-  // task between this and the handler.
-  now = Clock.now()
-  if now >= end { return :interrupted }
-
-  // A handler may fail just because its wait was canceled, so an interruption comes first.
-  :whole(outcome) = tasks.within(end - now, () => @call_handler(reminder)) else return :interrupted
-  outcome
+  // Starting a task lets others run, so the clock is read again. Nothing may wait or start a task
+  // between this and the handler.
+  if Clock.now() >= end { return :interrupted }
+  @call_handler(reminder)
 }
 
 fn Registration.call_handler(self, reminder: Reminder) -> Outcome {
-  ending = tasks.within(@max_wait, () => {
-    @handler(reminder) catch e { return Outcome.failed(e) }
-    :sent
-  })
+  @handler(reminder) catch e { return :failed(e) }
+  :sent
+}
 
-  :whole(outcome) = ending else return :failed(too_slow(@max_wait))
-  outcome
+// The handler may have sent something before it was stopped.
+fn stopped(reason: tasks.StopReason) -> error.Error {
+  if reason is :panic | :memory {
+    return error.outcome_unknown("the handler panicked", :other, :app)
+  }
+
+  error.outcome_unknown("the handler was stopped: {reason}", :other, :app)
 }
 
 // The handler may have sent something before it was cut short.
