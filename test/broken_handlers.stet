@@ -9,6 +9,13 @@ fn bottomless(depth: Int) -> Int {
   if depth < 0 { 0 } else { bottomless(depth + 1) / 2 + bottomless(depth + 2) }
 }
 
+// Repeats `step` for far longer than a handler is allowed, and yet lets this script end.
+fn keep_doing(step: fn()) {
+  started = Clock.monotonic()
+  while Clock.monotonic() - started < 30s { step() }
+  panic("the handler was never stopped")
+}
+
 fn describe(attempt: Attempt) -> Text {
   match attempt.outcome {
     :sent => "sent"
@@ -27,6 +34,7 @@ fn main() {
     scheduler.register("index", [365], due => Console.print("{due.estate[due.days_left]}"))
     scheduler.register("stack", [365], due => Console.print("{bottomless(due.days_left)}"))
     scheduler.register("memory", [365], due => Console.print(due.estate.repeat(1 << 44)))
+    scheduler.register("computes", [365], _ => keep_doing(() => {}), max_wait: 1s)
     scheduler.register("works", [365], _ => {})
     scheduler.run_due(estate, edit sent).map(describe)
   })
@@ -36,6 +44,7 @@ fn main() {
     "the handler panicked",
     "the handler panicked",
     "the handler panicked",
+    "the handler ran past its max_wait of 1s",
     "sent",
   ]
 
