@@ -1,6 +1,7 @@
 // Runs handlers that break in ways that only the built package shows, and then one that works.
 
-import disclaimers { Attempt, Estate, Fraction, Gift, Heir, History }
+import disclaimers { Attempt, Estate, Fraction, Gift, Heir, History, Reminder }
+import tasks
 import time { Date }
 import zone { Zone }
 
@@ -13,7 +14,29 @@ fn bottomless(depth: Int) -> Int {
 fn keep_doing(step: fn()) {
   started = Clock.monotonic()
   while Clock.monotonic() - started < 30s { step() }
-  panic("the handler was never stopped")
+}
+
+table Fault         | outcome: Str {
+  panics            | "the handler panicked"
+  fails_a_guard     | "the handler panicked"
+  uses_up_stack     | "the handler panicked"
+  uses_up_memory    | "the handler panicked"
+  // Stet makes it a panic to keep trying to wait after a cancel.
+  ignores_cancel    | "the handler panicked"
+  computes          | "the handler ran past its max_wait of 1s"
+  computes_in_tasks | "the handler ran past its max_wait of 1s"
+}
+
+fn misbehave(fault: Fault, reminder: Reminder) {
+  match fault {
+    :panics => panic("the handler has a bug")
+    :fails_a_guard => Console.print("{reminder.estate[reminder.days_left]}")
+    :uses_up_stack => Console.print("{bottomless(reminder.days_left)}")
+    :uses_up_memory => Console.print(reminder.estate.repeat(1 << 44))
+    :ignores_cancel => keep_doing(() => _ = tasks.sleep(1s))
+    :computes => keep_doing(() => {})
+    :computes_in_tasks => tasks.each_index(2, _ => keep_doing(() => {}))
+  }
 }
 
 fn describe(attempt: Attempt) -> Text {
@@ -28,25 +51,16 @@ fn main() {
   will = [Gift { share: Fraction(1, 1), takers: ["Sam"] }]
   estate = Estate("Okafor", time.date(Clock.now()), [Heir { name: "Sam" }], will)
 
-  var sent = History()
-  outcomes = disclaimers.with_scheduler(Zone.new_utc(), (edit scheduler) => {
-    scheduler.register("panic", [365], _ => panic("the handler has a bug"))
-    scheduler.register("index", [365], due => Console.print("{due.estate[due.days_left]}"))
-    scheduler.register("stack", [365], due => Console.print("{bottomless(due.days_left)}"))
-    scheduler.register("memory", [365], due => Console.print(due.estate.repeat(1 << 44)))
-    scheduler.register("computes", [365], _ => keep_doing(() => {}), max_wait: 1s)
-    scheduler.register("works", [365], _ => {})
-    scheduler.run_due(estate, edit sent).map(describe)
-  })
+  for fault in Fault.all {
+    var sent = History()
+    started = Clock.monotonic()
+    outcomes = disclaimers.with_scheduler(Zone.new_utc(), (edit scheduler) => {
+      scheduler.register("broken", [365], reminder => misbehave(fault, reminder), max_wait: 1s)
+      scheduler.register("works", [365], _ => {})
+      scheduler.run_due(estate, edit sent).map(describe).join(", ")
+    })
 
-  expected: List<Text> = [
-    "the handler panicked",
-    "the handler panicked",
-    "the handler panicked",
-    "the handler panicked",
-    "the handler ran past its max_wait of 1s",
-    "sent",
-  ]
-
-  if outcomes != expected { panic("the outcomes were {outcomes}") }
+    if Clock.monotonic() - started >= 30s { panic("the handler that {fault} wasn't stopped") }
+    if outcomes != "{fault.outcome}, sent" { panic("the handler that {fault} gave {outcomes}") }
+  }
 }
