@@ -39,7 +39,8 @@
 7. A reminder that fails is tried again while there's time, and one that succeeded isn't repeated.
 8. A share that's passed over goes to the heir's descendants, or else to the other takers.
 9. A notice changes no share, and neither a notice nor a new heir changes anyone's standing.
-10. A handler that never answers holds up the others for no more than its `max_wait` each time.
+10. A handler that never answers holds up the others for no more than its `max_wait` each time, and
+    ten seconds more if it doesn't stop when it's told to.
 11. However one handler ends, by failing, hanging or panicking, every other reminder that's due
     still has its turn while there's time.
 

@@ -85,7 +85,9 @@ that second can still send, however late it is. To change that interval, pass `c
 
 Handlers run one at a time. So that a stuck one can't hold up the rest for good, an attempt that's
 still waiting after five minutes fails, and is tried again like any other. If a handler needs more
-time, pass `max_wait` to `register`.
+time, pass `max_wait` to `register`. One that's still computing ten seconds after that, as in an
+endless loop, is stopped. A call that blocks the whole thread, such as a read from a stuck disk,
+can't be, and nor can a loop in a shared value's `edit self` method or an `atomic` block.
 
 A handler that panics has failed too, with the error "the handler panicked", and the run carries on.
 The panic's own message and line go to standard error. Running out of stack or memory is contained
@@ -160,6 +162,6 @@ These hold for every call that returns. They take the claims of Stet's own libra
   others then have their turn.
 - That a handler which is still waiting at midnight has its waits canceled, to the millisecond, even
   on a day when the clocks change, and within a second if the machine was asleep. Work that doesn't
-  wait, or that another server has already received, can't be stopped.
+  wait can go on for ten seconds more, and what another server has received can't be called back.
 - Size: a family of 45,000 people in three generations, or of 2,000 people in 1,000 generations,
   takes under a second.

@@ -156,14 +156,18 @@ fn Registration.outcome_before(self, reminder: Reminder, end: Moment) -> Outcome
   outcome
 }
 
-// The handler gets a task of its own, so that a panic ends only this attempt.
+// Code that doesn't wait never notices a time limit, so it's stopped from outside. This leaves room
+// for a handler's cleanups, which may wait for five seconds after a cancel.
+const handler_limits = tasks.Limits { stop_after_cancel: 10s }
+
+// The handler gets a task of its own, so that a panic or an endless loop ends only this attempt.
 fn Registration.run_isolated(self, reminder: Reminder, end: Moment) -> Outcome {
   claim before Registration.call_before(_, given, until) { given == reminder and until == end }
 
   ending = tasks.within(@max_wait, () => {
-    tasks.isolated(() => @call_before(reminder, end))
+    tasks.isolated(limits: handler_limits, () => @call_before(reminder, end))
   }) catch stop {
-    return if tasks.is_canceled() { :interrupted } else { :failed(stopped(stop.reason)) }
+    return if tasks.is_canceled() { :interrupted } else { :failed(why_stopped(stop, @max_wait)) }
   }
 
   :whole(outcome) = ending else return :failed(too_slow(@max_wait))
@@ -187,12 +191,12 @@ fn Registration.call_handler(self, reminder: Reminder) -> Outcome {
 }
 
 // The handler may have sent something before it was stopped.
-fn stopped(reason: tasks.StopReason) -> error.Error {
-  if reason is :panic | :memory {
-    return error.outcome_unknown("the handler panicked", :other, :app)
+fn why_stopped(stop: tasks.StopReport, max_wait: Duration) -> error.Error {
+  match stop.reason {
+    :panic | :memory => error.outcome_unknown("the handler panicked", :other, :app)
+    :canceled if stop.code is none => too_slow(max_wait)
+    else => error.outcome_unknown("the handler was stopped: {stop.reason}", :other, :app)
   }
-
-  error.outcome_unknown("the handler was stopped: {reason}", :other, :app)
 }
 
 // The handler may have sent something before it was cut short.
