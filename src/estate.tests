@@ -12,6 +12,46 @@ test "an estate whose deadline is beyond the calendar is refused" {
   expect Estate("Far", date("9999-04-01"), [Heir { name: "Ann" }], will) fails :past_year_9999
 }
 
+// A third goes to Sam, and `rest` to Ann and Bo. No gift names Cal.
+fn estate_with_cal(parents: List<Text>, rest: Fraction = Fraction(2, 3)) -> Estate {
+  heirs = [
+    Heir { name: "Sam" },
+    Heir { name: "Ann" },
+    Heir { name: "Bo" },
+    Heir { name: "Cal", parents },
+  ]
+
+  will = [
+    Gift { share: Fraction(1, 3), takers: ["Sam"] },
+    Gift { share: rest, takers: ["Ann", "Bo"] },
+  ]
+
+  Estate("Okafor", date("2026-05-31"), heirs, will)
+}
+
+test "an estate is refused if an heir has no parents and no gift" {
+  expect estate_with_cal([]) fails refusal
+    and "{refusal}" == "Cal has no parents and is named in no gift, and so could never take"
+  expect estate_with_cal([], Fraction(1, 3)) fails :wrong_total(_)
+
+  var estate = estate_with_cal(["Ann"])
+  _ = estate.disclaim("Ann", date("2026-12-01"))
+  expect describe_shares(estate) == "Sam 1/3, Bo 1/3, Cal 1/3"
+}
+
+test "an heir who is found later needs a parent" {
+  var estate = estate_with_cal(["Ann"])
+  _ = estate.disclaim("Ann", date("2026-12-01"))
+  (shares, listed) = (estate.shares(), estate.deadlines())
+  expect estate.add_heir(Heir { name: "Dee" }) fails refusal
+    and "{refusal}" == "Dee has no parents and is named in no gift, and so could never take"
+  expect estate.shares() == shares and estate.deadlines() == listed
+  expect estate.add_heir(Heir { name: "Sam" }) fails :duplicate_heir("Sam")
+
+  estate.add_heir(Heir { name: "Dee", parents: ["Ann"] })
+  expect describe_shares(estate) == "Sam 1/3, Bo 1/3, Cal 1/6, Dee 1/6"
+}
+
 test "an heir who died first is passed over" {
   var estate = sample_estate()
   estate.record_predeceased("Ann")
