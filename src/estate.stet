@@ -38,6 +38,8 @@ pub type Estate {
       @family.name_at(position) == (old @family).name_at(position)
     }
   }
+  // Every heir is named in a gift or has a parent, and so a gift could reach them.
+  claim every heir in 0..@family.size() { succession.has_gift_or_parent(heir, @family, @gifts) }
   // Each kind of entry changes only what it's about.
   claim every method {
     @name == old @name and @died == old @died and identical(@gifts, old @gifts)
@@ -231,6 +233,25 @@ pub fn Estate.shares(self) -> List<Share> {
   shares = division.divide(@family, @gifts, @family.names().map(heir => @is_passed_over(heir)))
   proof succession.those_in_line_take(@facts(), @family.names(), shares)
   shares
+}
+
+// True if a gift names this heir or one of their ancestors.
+spec fn Estate.could_take(self, heir: Int) -> Bool {
+  decreases heir
+
+  succession.is_named(heir, @gifts) or any parent in 0..heir {
+    @family.is_parent(@family.name_at(parent), @family.name_at(heir)) and @could_take(parent)
+  }
+}
+
+pub proof fn every_heir_could_take(estate: Estate, heir: Int) {
+  require 0 <= heir < estate.family.size()
+  decreases heir
+  claim estate.could_take(heir)
+
+  prove every parent in 0..heir { estate.could_take(parent) } by {
+    every_heir_could_take(estate, parent)
+  }
 }
 
 spec fn Estate.facts(self) -> Facts {

@@ -44,6 +44,17 @@ fn Model.children(self, parent: Str) -> List<Text> {
   @heirs.filter(heir => heir.parents.has(parent)).map(heir => heir.name)
 }
 
+// Returns these people and all their descendants.
+fn Model.lines_of(self, people: [Text]) -> List<Text> {
+  people.flat_map(name => [name] + @lines_of(@children(name)))
+}
+
+// Returns the first heir whom no gift could ever reach.
+fn Model.first_stranded(self) -> Text? {
+  reached = @gifts.flat_map(gift => @lines_of(gift.takers))
+  @heirs.map(heir => heir.name).first_where(name => not reached.has(name))
+}
+
 fn Model.has_survivor(self, people: [Text]) -> Bool {
   people.any(name => not @is_out(name) or @has_survivor(@children(name)))
 }
@@ -112,6 +123,11 @@ test "the shares, standings and deadlines agree with the model after every entry
   var rng = random.new(seed)
   rarity = 2 + rng.below(3)
   var model = random_model(rarity, edit rng)
+  while model.first_stranded() is some(name) {
+    expect model.estate() fails refusal and "{refusal}".starts_with("{name} has no parents")
+    model.gifts.push(ModelGift { weight: 1 + rng.below(7), takers: [name] })
+  }
+
   var estate = model.estate()
   expect estate.shares() == model.shares()
 
@@ -134,9 +150,15 @@ test "the shares, standings and deadlines agree with the model after every entry
       }
       4 => if model.heirs.size < names.size {
         found = model.next_heir(rarity, edit rng)
-        estate.add_heir(found)
         model.heirs.push(found)
-        before.clear()  // Anyone may lose to an heir who is found later.
+        if model.first_stranded() is some(name) {
+          expect estate.add_heir(found) fails refusal
+            and "{refusal}".starts_with("{name} has no parents")
+          _ = model.heirs.pop()
+        } else {
+          estate.add_heir(found)
+          before.clear()  // Anyone may lose to an heir who is found later.
+        }
       }
       else => {
         days = 270 + rng.below(7)
