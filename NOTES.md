@@ -13,8 +13,6 @@
   heir who is under 21, though tax law can allow more time for those.
 - **Should a disclaimer with a future date be refused?** It takes effect at once, and ends that
   heir's reminders, so a mistyped date can hide a deadline. Refusing it would need today's date.
-- **Should an heir with no gift and no parents be refused?** They're accepted and get reminders, but
-  can never take. So forgetting `parents` silently sends a grandchild's share to others.
 - **Is a name enough to tell estates apart in a History?** Of two estates called "Smith" whose
   "published" windows close on the same day, only the first is reminded. A docket number would
   settle it, but would change the saved History.
@@ -43,6 +41,7 @@
     ten seconds more if it doesn't stop when it's told to.
 11. However one handler ends, by failing, hanging or panicking, every other reminder that's due
     still has its turn while there's time.
+12. Every heir in an estate is named in a gift, or descends from someone who is.
 
 ## Other rules
 - A disclaimer on the day of the deadline is timely. Its date decides, and not when it's entered.
@@ -55,6 +54,8 @@
   decedent still takes.
 - Names are compared exactly, so two heirs with the same name need something to tell them apart.
   Each notice of an estate, and each handler of a scheduler, needs its own name too.
+- An heir who could never take is refused even if they're someone's parent. The refusal names the
+  first such heir, and any other refusal of the same entry comes before it.
 - An heir may take under several gifts, and through each of their parents. The amounts add up.
 - A notice can't be dated before the death, and the day of the notice isn't counted in its period.
 - If several of a handler's reminder days were missed, one reminder makes up for them all.

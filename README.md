@@ -52,8 +52,8 @@ demo/main.stet is a longer example, which `stet build demo/main.stet -o tmp/demo
 ## An estate
 | Call | What it does |
 |-|-|
-| `Estate(name, died, heirs, will)` | Enters an estate. List parents before their children. The gifts, from the will or the intestacy rules, have to add up to 1. |
-| `add_heir(heir)` | Adds a descendant who was found later. |
+| `Estate(name, died, heirs, will)` | Enters an estate. List parents before their children. The gifts, from the will or the intestacy rules, have to add up to 1. An heir who has no parents and is named in no gift could never take, and is refused. |
+| `add_heir(heir)` | Adds a descendant who was found later. They need at least one parent. |
 | `record_predeceased(heir)` | Records that an heir died before the decedent. |
 | `disclaim(heir, dated)` | Records a disclaimer, and returns `:timely` or `:late`. |
 | `add_notice(notice, dated, period)` | Opens a creditor window of `:months(n)` or `:days(n)`. |
@@ -111,6 +111,7 @@ These hold for every call that returns. They take the claims of Stet's own libra
 **Entries**
 - An estate holds just the heirs, parents and gifts that were entered, and its gifts add up to 1.
   Every heir starts out eligible, including one who is added later.
+- Every heir is named in a gift, or descends from someone who is.
 - A disclaimer is timely exactly when it's dated on or before the deadline. Of an heir's
   disclaimers, timely or late, the earliest counts.
 - A disclaimer or a death changes nobody else's standing. A new heir changes no standing, and a
@@ -118,7 +119,7 @@ These hold for every call that returns. They take the claims of Stet's own libra
 - A later entry is refused exactly when it's one of these, and then the estate stays as it was:
   - a disclaimer by an unknown heir or one who died first, or dated before the death
   - the death of an unknown heir
-  - a new heir whose name is taken, or who has an unknown parent
+  - a new heir whose name is taken, or who has an unknown parent or none
   - a notice whose name is taken, that's dated before the death, or whose window outlasts 9999
 
 **Shares**

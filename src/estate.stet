@@ -39,7 +39,9 @@ pub type Estate {
     }
   }
   // Every heir is named in a gift or has a parent, and so a gift could reach them.
-  claim every heir in 0..@family.size() { succession.has_gift_or_parent(heir, @family, @gifts) }
+  claim every heir in 0..@family.size() {
+    succession.is_named(heir, @gifts) or @family.has_parent(heir)
+  }
   // Each kind of entry changes only what it's about.
   claim every method {
     @name == old @name and @died == old @died and identical(@gifts, old @gifts)
@@ -56,7 +58,8 @@ pub type Estate {
     }
   }
 
-// List each heir after their parents. The gifts' shares have to add up to 1.
+// List each heir after their parents, and name in a gift each one who has none. The gifts' shares
+// have to add up to 1.
 pub fn Estate.new(take name: Text, died: Date, heirs: [Heir], will: [Gift]) -> Estate
     fails Refusal {
   claim if succeeds {
@@ -81,14 +84,40 @@ pub fn Estate.new(take name: Text, died: Date, heirs: [Heir], will: [Gift]) -> E
   disclaimer_deadline = deadlines.disclaimer_deadline(died) else fail Refusal.past_year_9999
   var kin = Family.new()
   for heir in heirs { kin.add(heir) }
-  Estate { name, died, disclaimer_deadline, gifts: gifts.check_all(will, kin), family: kin }
+  prove every position, heir in heirs { heir.parents.is_empty() or kin.has_parent(position) } by {
+    if heir.parents.first() is some(parent) { family.parent_comes_first(kin, parent, position) }
+  }
+
+  checked = gifts.check_all(will, kin)
+  gifts.check_all_could_take(heirs, will)
+  prove every position, heir in heirs {
+    not gifts.names_taker(will, heir.name) or succession.is_named(position, checked)
+  } by {
+    taker_is_named(kin, will, checked, position)
+  }
+
+  Estate { name, died, disclaimer_deadline, gifts: checked, family: kin }
+}
+
+proof fn taker_is_named(kin: Family, will: [Gift], checked: [CheckedGift], heir: Int) {
+  require gifts.are_same(checked, will, kin) and 0 <= heir < kin.size()
+  claim if gifts.names_taker(will, kin.name_at(heir)) { succession.is_named(heir, checked) }
+
+  prove every other in 0..kin.size() {
+    other == heir or kin.name_at(other) != kin.name_at(heir)
+  } by {
+    family.names_differ(kin, heir, other)
+  }
 }
 
 // Adds a descendant who was found after the estate was entered.
 pub fn Estate.add_heir(edit self, heir: Heir) fails Refusal {
   spec was = old @family
 
-  claim fails == (was.has(heir.name) or heir.parents.any(name => not was.has(name)))
+  claim fails
+    == (was.has(heir.name)
+      or heir.parents.is_empty()
+      or heir.parents.any(name => not was.has(name)))
   claim if fails { identical(self, old self) }
   claim if succeeds {
     @family.names() == was.names() + [heir.name] and @known_standing(heir.name) == :eligible
@@ -99,6 +128,11 @@ pub fn Estate.add_heir(edit self, heir: Heir) fails Refusal {
       is_new_link = succeeds and child == heir.name and heir.parents.has(parent)
       @family.is_parent(parent, child) == (was.is_parent(parent, child) or is_new_link)
     }
+  }
+
+  // No gift can name someone new, so they can only take through a parent.
+  if heir.parents.is_empty() and not @family.has(heir.name) {
+    fail Refusal.could_never_take(heir.name)
   }
 
   @family.add(heir)

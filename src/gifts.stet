@@ -1,6 +1,6 @@
 // What the will or the intestacy rules give, before any death or disclaimer is counted.
 
-import ./family { Family }
+import ./family { Family, Heir }
 import ./fractions { Fraction }
 import ./ratios { Ratio }
 import ./refusals { Refusal }
@@ -53,6 +53,27 @@ pub fn check_all(gifts: [Gift], family: Family) -> List<CheckedGift> {
 
   if total != Fraction(1, 1) { fail Refusal.wrong_total(total) }
   checked
+}
+
+// Fails for the first heir who has no parents and is named in no gift. If there's none, each line
+// of parents leads back to someone who is named.
+pub fn check_all_could_take(heirs: [Heir], gifts: [Gift]) {
+  claim fails == any heir in heirs {
+    heir.parents.is_empty() and not names_taker(gifts, heir.name)
+  }
+
+  named = Set.of(gifts.flat_map(gift => gift.takers))
+  for heir in heirs {
+    if heir.parents.is_empty() and not named.has(heir.name) {
+      fail Refusal.could_never_take(heir.name)
+    }
+  }
+}
+
+pub spec fn names_taker(gifts: [Gift], name: Str) -> Bool {
+  any gift in gifts {
+    any taker in gift.takers { taker == name }
+  }
 }
 
 spec fn total_of(gifts: [Gift]) -> Ratio {

@@ -13,6 +13,7 @@ pub type Refusal =
   | past_year_9999
   | duplicate_handler(Text)
   | no_reminder_days(Text)
+  | could_never_take(Text)
 
 pub Refusal is Shown {
   fn text(self) -> Text {
@@ -27,6 +28,8 @@ pub Refusal is Shown {
       :past_year_9999 => "the deadline would fall after the year 9999"
       :duplicate_handler(name) => "there's already a handler called {name}"
       :no_reminder_days(name) => "the handler {name} has no days to run on"
+      :could_never_take(name) =>
+        "{name} has no parents and is named in no gift, and so could never take"
     }
   }
 }

@@ -80,12 +80,6 @@ pub spec fn Facts.is_in_line(self, person: Int) -> Bool {
   }
 }
 
-pub spec fn has_gift_or_parent(person: Int, family: Family, gifts: [CheckedGift]) -> Bool {
-  is_named(person, gifts) or any parent in 0..person {
-    family.is_parent(family.name_at(parent), family.name_at(person))
-  }
-}
-
 pub spec fn is_named(person: Int, gifts: [CheckedGift]) -> Bool {
   any gift in gifts {
     any taker in gift.takers { taker == person }

@@ -124,7 +124,7 @@ test "the shares, standings and deadlines agree with the model after every entry
   rarity = 2 + rng.below(3)
   var model = random_model(rarity, edit rng)
   while model.first_stranded() is some(name) {
-    expect model.estate() fails refusal and "{refusal}".starts_with("{name} has no parents")
+    expect model.estate() fails :could_never_take(refused) and refused == name
     model.gifts.push(ModelGift { weight: 1 + rng.below(7), takers: [name] })
   }
 
@@ -152,8 +152,7 @@ test "the shares, standings and deadlines agree with the model after every entry
         found = model.next_heir(rarity, edit rng)
         model.heirs.push(found)
         if model.first_stranded() is some(name) {
-          expect estate.add_heir(found) fails refusal
-            and "{refusal}".starts_with("{name} has no parents")
+          expect estate.add_heir(found) fails :could_never_take(refused) and refused == name
           _ = model.heirs.pop()
         } else {
           estate.add_heir(found)
