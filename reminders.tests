@@ -75,6 +75,41 @@ test "each handler hears once of each deadline that's near" {
   ]
 }
 
+// Runs at 09:00 in Chicago on each of those days, for Sam's deadline of 2027-02-28. Returns the day
+// of each reminder that was sent.
+fn days_reminded(days_before: [Size], first: Str, last: Str, edit sent: History) -> Text {
+  (office, estate) = (chicago(), estate_left_to(["Sam"]))
+  var days = List<Text>()
+  with_scheduler(office, (edit scheduler) => {
+    scheduler.register("email", days_before, mail)
+    for today in date(first).through(date(last)) {
+      Clock.ms += (office.start_of_day(today) + 9h - Clock.now()).ms()
+      for attempt in scheduler.run_due(estate, edit sent) {
+        if attempt.outcome is :sent { days.push("{today}") }
+      }
+    }
+  })
+
+  days.join(" ")
+}
+
+test "a run on a clock that was wrongly ahead doesn't silence the deadline" {
+  var sent = History()
+  expect days_reminded([60, 7, 1], "2027-02-27", "2027-02-27", edit sent) == "2027-02-27"
+  expect days_reminded([60, 7, 1], "2026-12-01", "2027-03-01", edit sent)
+    == "2026-12-30 2027-02-21 2027-02-27"
+}
+
+test "a success that's dated tomorrow counts, and one that's dated later doesn't" {
+  var sent = History()
+  for day in ["2027-02-21", "2027-02-20", "2027-02-19"] {
+    expect days_reminded([60, 7, 1], day, day, edit sent)
+      == if day == "2027-02-20" { "" } else { day }
+  }
+
+  expect Mail.texts.last() == "Okafor: Sam may disclaim until 2027-02-28 (9 days left)"
+}
+
 test "one history serves several estates" {
   var sent = History()
   set_clock("2027-02-27T09:00:00-06:00")
