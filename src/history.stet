@@ -27,6 +27,16 @@ spec fn has_sent_since(history: History, series: Series, day_number: Int) -> Boo
 pub fn is_due(history: History, series: Series, days_before: [Size], today: Date) -> Bool {
   claim if today > series.deadline.date { not result }
   claim if history.last_sent.get(series) is some(sent) and today <= sent { not result }
+
+  // Whatever the History holds, only a success of today or tomorrow silences a reminder on its day.
+  claim every lead in days_before {
+    if today.day_number() + lead == series.deadline.date.day_number() {
+      result
+        or sent_on(history, series) is some(sent)
+          and 0 <= sent.day_number() - today.day_number() <= 1
+    }
+  }
+
   claim result
     == (today <= series.deadline.date and any lead in days_before {
       due_day = series.deadline.date.day_number() - lead

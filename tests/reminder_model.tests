@@ -1,5 +1,5 @@
-// Runs several handlers for two estates through random days, entries and failures, and compares
-// each run with a checklist that has a line for every reminder.
+// Runs several handlers for two estates through random days, entries, failures and wrong clocks,
+// and compares each run with a checklist that has a line for every reminder.
 
 import clock { FakeClock }
 import disclaimers { Deadline, Estate, Fraction, Gift, Heir, History, Reminder }
@@ -39,22 +39,37 @@ fn new_estate(name: Str) -> Estate {
 
 data Line { estate: Text, deadline: Deadline, handler: Text, days_before: Size }
 
-// Returns the lines whose day has come, and that haven't been ticked off.
-fn owed(reminder: Reminder, handler: Str, days_before: [Size], ticked: [Line]) -> List<Line> {
-  lines = days_before.map(days => Line {
+// Returns the lines whose day has come.
+fn lines_reached(reminder: Reminder, handler: Str, days_before: [Size]) -> List<Line> {
+  reached = days_before.filter(days => reminder.days_left <= days)
+  reached.map(days => Line {
     estate: reminder.estate,
     deadline: reminder.deadline,
     handler,
     days_before: days,
   })
+}
 
-  lines.filter(line => reminder.days_left <= line.days_before and not ticked.has(line))
+// Each line that has been ticked off, with the day that the clock showed.
+data Checklist { ticks: Map<Line, Date> = Map() }
+
+fn Checklist.is_ticked(self, line: Line, today: Date) -> Bool {
+  @ticks.get(line) is some(dated) and dated.day_number() <= today.day_number() + 1
+}
+
+// A success replaces that handler's earlier ticks for the same deadline.
+fn Checklist.tick(edit self, call: Call, days_before: [Size], today: Date) {
+  @ticks.retain(
+    (line, _) => (line.estate, line.deadline, line.handler)
+      != (call.reminder.estate, call.reminder.deadline, call.handler)
+  )
+  for line in lines_reached(call.reminder, call.handler, days_before) { @ticks[line] = today }
 }
 
 test "each run tries exactly the reminders that are owed" (seed: u64)
     with Mail = Outbox { rng: random.new(seed) }, Clock = FakeClock.new() {
   var rng = random.new(~seed), estates = [new_estate("Lind"), new_estate("Okafor")]
-  var sent = History(), ticked = List<Line>(), handlers = Map<Text, List<Size>>()
+  var sent = History(), checklist = Checklist {}, handlers = Map<Text, List<Size>>()
   for name in 0..=rng.below(5) {
     handlers["{name}"] = List.filled_by(1 + rng.below(4), _ => rng.below(12))
   }
@@ -66,6 +81,8 @@ test "each run tries exactly the reminders that are owed" (seed: u64)
 
     for step in 0..30 {
       edit estate = estates[rng.below(2)]
+      days_wrong = if rng.below(6) == 0 { rng.below(13) - 4 } else { 0 }
+      Clock.ms += (days_wrong * 24h).ms()
       today = time.date(Clock.now())
       match rng.below(8) {
         0 => _ = estate.disclaim(heirs[rng.below(3)], today)
@@ -79,7 +96,8 @@ test "each run tries exactly the reminders that are owed" (seed: u64)
         days_left = Size.of(deadline.date.day_number() - today.day_number()) else continue
         reminder = Reminder { estate: estate.name, deadline, days_left }
         for name, days_before in handlers {
-          if not owed(reminder, name, days_before, ticked).is_empty() { due.push((name, reminder)) }
+          lines = lines_reached(reminder, name, days_before)
+          if lines.any(line => not checklist.is_ticked(line, today)) { due.push((name, reminder)) }
         }
       }
 
@@ -93,12 +111,10 @@ test "each run tries exactly the reminders that are owed" (seed: u64)
       }) == Mail.calls
 
       for call in Mail.calls {
-        if call.is_sent {
-          ticked.append(owed(call.reminder, call.handler, handlers[call.handler], ticked))
-        }
+        if call.is_sent { checklist.tick(call, handlers[call.handler], today) }
       }
 
-      Clock.ms += (rng.below(3) * rng.below(30) * 1h).ms()
+      Clock.ms += (rng.below(3) * rng.below(30) * 1h - days_wrong * 24h).ms()
     }
   })
 }
