@@ -22,9 +22,6 @@
 - **Is it enough to notice within a second that the machine has slept?** A handler that wakes with
   less than that left to wait still sends, even days after its deadline, which breaks rule 6. A
   shorter `check_every` narrows the gap, and no interval closes it.
-- **Should a reminder that's dated in the future count as sent?** If the clock was wrongly ahead
-  during a run, nothing more goes out for that deadline until after the day that it showed. The
-  alternative repeats a reminder whenever the clock is set back across midnight.
 
 ## What must always hold
 1. An heir's deadline is the same day nine months after the death, or the last day of that month if
@@ -35,6 +32,8 @@
 5. Nothing goes to someone who died first or disclaimed in time.
 6. No reminder runs after its deadline has passed, not even as a retry.
 7. A reminder that fails is tried again while there's time, and one that succeeded isn't repeated.
+   The exception is that a success doesn't count while it's dated more than one day after today, in
+   the scheduler's time zone, since a repeat costs less than a miss. The next success replaces it.
 8. A share that's passed over goes to the heir's descendants, or else to the other takers.
 9. A notice changes no share, and neither a notice nor a new heir changes anyone's standing.
 10. A handler that never answers holds up the others for no more than its `max_wait` each time, and

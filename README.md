@@ -99,6 +99,13 @@ Save the History after each call. If the program stops before that, or a handler
 sent something, the reminder goes out again. Estates that share a History need different names, or
 one's reminder can be taken for the other's, and never sent.
 
+A run on a clock that's wrongly ahead dates its successes in the future. A success doesn't count
+while it's dated more than one day after today, in the scheduler's time zone, so reminders resume
+once the clock is put right, and the next success replaces it. One may then be repeated. **The limit
+is that a success dated tomorrow still counts,** as does any that hasn't been replaced by the day
+before its date. So if a handler's only day is 1, and a wrong clock has it send months early, it
+won't send again on the real day.
+
 ## What's proved
 These hold for every call that returns. They take the claims of Stet's own libraries as given.
 
@@ -140,8 +147,8 @@ These hold for every call that returns. They take the claims of Stet's own libra
   That no other task runs after that reading, and that a handler is stopped at the cutoff, are only
   tested.
 - When a run comes to a handler and a deadline, it makes one attempt exactly if the deadline hasn't
-  passed, one of the handler's days has come, and nothing has been sent since that day began. That a
-  run comes to every one is only tested.
+  passed, one of the handler's days has come, and its latest success isn't dated from that day to
+  tomorrow. That a run comes to every one is only tested.
 - A success changes one entry of the History, and any other outcome changes none. That each handler
   has entries of its own is only tested.
 
@@ -157,7 +164,7 @@ These hold for every call that returns. They take the claims of Stet's own libra
   lowest terms.
 - That a run comes to every handler and deadline, so that a failed reminder is retried, and that the
   handler is called and its outcome reported truly. Runs are compared with a checklist over random
-  days and failures, with the History saved and loaded in between. There's also a simulation with
+  days, failures and wrong clocks, with the History saved and loaded in between. There's also a simulation with
   lost mail and a clock that jumps.
 - That a handler which panics fails, that one which hangs fails after its `max_wait`, and that the
   others then have their turn.

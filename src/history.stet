@@ -15,18 +15,21 @@ pub History is Json { is_saved = true }
 
 pub fn History.new() -> History { History { last_sent: Map() } }
 
-// The day of the latest reminder that was sent.
+// The day that the clock showed at the latest success.
 pub spec fn sent_on(history: History, series: Series) -> Date? { history.last_sent.get(series) }
 
-spec fn has_sent_since(history: History, series: Series, day_number: Int) -> Bool {
-  sent_on(history, series) is some(sent) and sent.day_number() >= day_number
+spec fn was_sent_between(history: History, series: Series, first_day: Int, last_day: Int) -> Bool {
+  sent_on(history, series) is some(sent) and first_day <= sent.day_number() <= last_day
 }
 
 // A reminder falls due on each of the days that `days_before` counts back from the deadline, and
-// stays due until one is sent. If several were missed, one makes up for them all.
+// stays due until one is sent. If several were missed, one makes up for them all. A success that's
+// dated after tomorrow came from a wrong clock, so it doesn't count.
 pub fn is_due(history: History, series: Series, days_before: [Size], today: Date) -> Bool {
   claim if today > series.deadline.date { not result }
-  claim if history.last_sent.get(series) is some(sent) and today <= sent { not result }
+  claim if was_sent_between(history, series, today.day_number(), today.day_number() + 1) {
+    not result
+  }
 
   // Whatever the History holds, only a success of today or tomorrow silences a reminder on its day.
   claim every lead in days_before {
@@ -40,14 +43,16 @@ pub fn is_due(history: History, series: Series, days_before: [Size], today: Date
   claim result
     == (today <= series.deadline.date and any lead in days_before {
       due_day = series.deadline.date.day_number() - lead
-      due_day <= today.day_number() and not has_sent_since(history, series, due_day)
+      due_day <= today.day_number()
+        and not was_sent_between(history, series, due_day, today.day_number() + 1)
     })
 
   if today > series.deadline.date { return false }
   last_sent = history.last_sent.get(series)
+  tomorrow = today.day_number() + 1
   days_before.any(lead => {
     due_day = series.deadline.date.day_number() - lead
-    is_covered = last_sent is some(sent) and sent.day_number() >= due_day
+    is_covered = last_sent is some(sent) and due_day <= sent.day_number() <= tomorrow
     today.day_number() >= due_day and not is_covered
   })
 }
