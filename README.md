@@ -146,9 +146,11 @@ These hold for every call that returns. They take the claims of Stet's own libra
   years 1 to 9997. A handler is called only if the latest reading of the clock is before the cutoff.
   That no other task runs after that reading, and that a handler is stopped at the cutoff, are only
   tested.
-- When a run comes to a handler and a deadline, it makes one attempt exactly if the deadline hasn't
-  passed, one of the handler's days has come, and its latest success isn't dated from that day to
-  tomorrow. That a run comes to every one is only tested.
+- `register` is refused exactly when the name is taken or there are no days. Otherwise it keeps the
+  handler, with all of its days and its time limits, and changes no other.
+- Unless it's canceled, a run comes to every handler for every deadline. There it makes one attempt
+  exactly if the deadline hasn't passed, one of the handler's days has come, and its latest success
+  isn't dated from that day to tomorrow.
 - A success changes one entry of the History, and any other outcome changes none. That each handler
   has entries of its own is only tested.
 
@@ -162,10 +164,9 @@ These hold for every call that returns. They take the claims of Stet's own libra
   that nobody loses by another heir's death or disclaimer.
 - That `Estate(…)` accepts a valid estate, which reason a refusal gives, and that fractions are in
   lowest terms.
-- That a run comes to every handler and deadline, so that a failed reminder is retried, and that the
-  handler is called and its outcome reported truly. Runs are compared with a checklist over random
-  days, failures and wrong clocks, with the History saved and loaded in between. There's also a simulation with
-  lost mail and a clock that jumps.
+- That an attempt calls its handler, and that the run reports it and its outcome truly. Runs are
+  compared with a checklist over random days, failures and wrong clocks, with the History saved and
+  loaded in between. There's also a simulation with lost mail and a clock that jumps.
 - That a handler which panics fails, that one which hangs fails after its `max_wait`, and that the
   others then have their turn.
 - That a handler which is still waiting at midnight has its waits canceled, to the millisecond, even

@@ -61,6 +61,19 @@ pub fn Scheduler.register(
   max_wait: Duration = 5m,
 ) fails Refusal {
   require check_every > 0s and max_wait > 0s
+  claim fails == (days_before.is_empty() or (old @registrations).any(other => other.name == name))
+
+  // All that was given is kept, after the handlers that came before.
+  claim identical(
+    @registrations,
+    if fails {
+      old @registrations
+    } else {
+      old @registrations
+        + [Registration { name, days_before, handler: old handler, check_every, max_wait }]
+    },
+  )
+  claim identical(@time_zone, old @time_zone)
 
   if days_before.is_empty() { fail Refusal.no_reminder_days(name) }
   if @registrations.any(other => other.name == name) { fail Refusal.duplicate_handler(name) }
@@ -79,6 +92,17 @@ pub fn Scheduler.run_due(self, estate: Estate, edit sent: History) -> List<Attem
       and runs_out_with_day(limit, started, reminder.deadline.date, @time_zone)
   }
 
+  // Unless it's canceled, a run comes to every handler for every deadline.
+  claim is_canceled returned true or every deadline in estate.deadlines() {
+    every registration in @registrations {
+      Registration.run_if_due(series: Series {
+        estate: estate.name,
+        deadline,
+        handler: registration.name,
+      }) called
+    }
+  }
+
   // No call of a handler goes around the checks on the time, or runs outside a task of its own.
   claim never uses Registration.outcome_before except [Registration.run_within]
   claim never uses Registration.run_isolated except [Registration.outcome_before]
@@ -88,7 +112,7 @@ pub fn Scheduler.run_due(self, estate: Estate, edit sent: History) -> List<Attem
   var attempts = List<Attempt>()
   for deadline in estate.deadlines() {
     for registration in @registrations {
-      if tasks.is_canceled() { return attempts }
+      if is_canceled() { return attempts }
       series = Series { estate: estate.name, deadline, handler: registration.name }
       if registration.run_if_due(series, @time_zone, edit sent) is some(attempt) {
         attempts.push(attempt)
@@ -98,6 +122,9 @@ pub fn Scheduler.run_due(self, estate: Estate, edit sent: History) -> List<Attem
 
   attempts
 }
+
+// A claim can't ask about the calls of `tasks.is_canceled` itself.
+fn is_canceled() -> Bool { tasks.is_canceled() }
 
 // This reads the clock for itself, since the handlers before it may have run past midnight.
 fn Registration.run_if_due(self, series: Series, time_zone: Zone, edit sent: History) -> Attempt? {

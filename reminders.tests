@@ -93,6 +93,12 @@ fn days_reminded(days_before: [Size], first: Str, last: Str, edit sent: History)
   days.join(" ")
 }
 
+test "a handler runs for each of its days" {
+  var sent = History()
+  expect days_reminded([60, 30, 14, 7, 1], "2026-12-01", "2027-03-01", edit sent)
+    == "2026-12-30 2027-01-29 2027-02-14 2027-02-21 2027-02-27"
+}
+
 test "a run on a clock that was wrongly ahead doesn't silence the deadline" {
   var sent = History()
   expect days_reminded([60, 7, 1], "2027-02-27", "2027-02-27", edit sent) == "2027-02-27"

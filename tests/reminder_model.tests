@@ -71,7 +71,7 @@ test "each run tries exactly the reminders that are owed" (seed: u64)
   var rng = random.new(~seed), estates = [new_estate("Lind"), new_estate("Okafor")]
   var sent = History(), checklist = Checklist {}, handlers = Map<Text, List<Size>>()
   for name in 0..=rng.below(5) {
-    handlers["{name}"] = List.filled_by(1 + rng.below(4), _ => rng.below(12))
+    handlers["{name}"] = List.filled_by(1 + rng.below(8), _ => rng.below(12))
   }
 
   disclaimers.with_scheduler(Zone.new_utc(), (edit scheduler) => {
