@@ -151,6 +151,8 @@ These hold for every call that returns. They take the claims of Stet's own libra
 - Unless it's canceled, a run comes to every handler for every deadline. There it makes one attempt
   exactly if the deadline hasn't passed, one of the handler's days has come, and its latest success
   isn't dated from that day to tomorrow.
+- A reminder names its estate and deadline, and its `days_left` is the true count from the day that
+  its attempt began, in the scheduler's time zone. How it prints is only tested.
 - A success changes one entry of the History, and any other outcome changes none. That each handler
   has entries of its own is only tested.
 

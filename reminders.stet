@@ -134,6 +134,18 @@ fn Registration.run_if_due(self, series: Series, time_zone: Zone, edit sent: His
       and runs_out_with_day(limit, started, reminder.deadline.date, time_zone)
   }
 
+  // The handler is told the truth, and the attempt reports what it was told.
+  claim before Registration.run_within(_, reminder, started, _) {
+    today = time_zone.to_local(started).date
+    reminder.estate == series.estate
+      and reminder.deadline == series.deadline
+      and today.day_number() + reminder.days_left == series.deadline.date.day_number()
+  }
+
+  claim if result is some(attempt) {
+    attempt.handler == @name and Registration.run_within(reminder: attempt.reminder) called
+  }
+
   claim if not (result is some(attempt) and attempt.outcome is :sent) { identical(sent, old sent) }
   claim every other: Series {
     other == series or history.sent_on(sent, other) == history.sent_on(old sent, other)

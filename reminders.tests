@@ -99,6 +99,19 @@ test "a handler runs for each of its days" {
     == "2026-12-30 2027-01-29 2027-02-14 2027-02-21 2027-02-27"
 }
 
+test "a reminder that's far ahead has the true count of days" {
+  var sent = History()
+  expect days_reminded([120], "2026-10-30", "2026-10-31", edit sent) == "2026-10-31"
+  expect Mail.texts == ["Okafor: Sam may disclaim until 2027-02-28 (120 days left)"]
+}
+
+test "a reminder prints all that it holds" (estate: Text, heir: Text, last: Date, days_left: Size) {
+  deadline = Deadline { subject: :disclaimer(heir), date: last }
+  days = if days_left == 1 { "1 day" } else { "{days_left.with_commas()} days" }
+  expect "{Reminder { estate, deadline, days_left }}"
+    == "{estate}: {heir} may disclaim until {last} ({days} left)"
+}
+
 test "a run on a clock that was wrongly ahead doesn't silence the deadline" {
   var sent = History()
   expect days_reminded([60, 7, 1], "2027-02-27", "2027-02-27", edit sent) == "2027-02-27"

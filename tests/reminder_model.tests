@@ -37,6 +37,11 @@ fn new_estate(name: Str) -> Estate {
   Estate(name, Date { year: 2026, month: 6, day: 10 }, heirs.map(heir => Heir { name: heir }), will)
 }
 
+// Mostly returns fewer than `usual`, so that days coincide, and sometimes up to three years.
+fn some_days(usual: Size, edit rng: random.Rng) -> Size {
+  rng.below(if rng.below(8) == 0 { 1_100 } else { usual })
+}
+
 data Line { estate: Text, deadline: Deadline, handler: Text, days_before: Size }
 
 // Returns the lines whose day has come.
@@ -71,7 +76,7 @@ test "each run tries exactly the reminders that are owed" (seed: u64)
   var rng = random.new(~seed), estates = [new_estate("Lind"), new_estate("Okafor")]
   var sent = History(), checklist = Checklist {}, handlers = Map<Text, List<Size>>()
   for name in 0..=rng.below(5) {
-    handlers["{name}"] = List.filled_by(1 + rng.below(8), _ => rng.below(12))
+    handlers["{name}"] = List.filled_by(1 + rng.below(8), _ => some_days(12, edit rng))
   }
 
   disclaimers.with_scheduler(Zone.new_utc(), (edit scheduler) => {
@@ -86,7 +91,7 @@ test "each run tries exactly the reminders that are owed" (seed: u64)
       today = time.date(Clock.now())
       match rng.below(8) {
         0 => _ = estate.disclaim(heirs[rng.below(3)], today)
-        1 => _ = estate.add_notice("{step}", today, :days(1 + rng.below(6)))
+        1 => _ = estate.add_notice("{step}", today, :days(1 + some_days(6, edit rng)))
         2 => sent = json.decode<History>(json.encode(sent))
         else => {}
       }
