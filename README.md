@@ -116,6 +116,10 @@ These hold for every call that returns. They take the claims of Stet's own libra
   disclaimed late. It lists each once, in order of date, and nothing else.
 
 **Entries**
+- `Estate(…)` accepts an estate of any size exactly when all of these are true:
+  - each heir is listed once, after their parents, and has a parent or is named in a gift
+  - each gift has a share above zero and at least one taker, and names only heirs, each once
+  - the gifts add up to 1, and the deadline falls by the end of 9999
 - An estate holds just the heirs, parents and gifts that were entered, and its gifts add up to 1.
   Every heir starts out eligible, including one who is added later.
 - Every heir is named in a gift, or descends from someone who is.
@@ -164,8 +168,7 @@ These hold for every call that returns. They take the claims of Stet's own libra
 - That the proved rule is the one that was meant: shares, standings and deadlines are compared with
   a separate slow model after each of 40 random entries, in families of up to ten. That also checks
   that nobody loses by another heir's death or disclaimer.
-- That `Estate(…)` accepts a valid estate, which reason a refusal gives, and that fractions are in
-  lowest terms.
+- Which reason a refusal gives, whom it names, and that fractions are in lowest terms.
 - That an attempt calls its handler, and that the run reports it and its outcome truly. Runs are
   compared with a checklist over random days, failures and wrong clocks, with the History saved and
   loaded in between. There's also a simulation with lost mail and a clock that jumps.

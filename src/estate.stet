@@ -62,6 +62,15 @@ pub type Estate {
 // have to add up to 1.
 pub fn Estate.new(take name: Text, died: Date, heirs: [Heir], will: [Gift]) -> Estate
     fails Refusal {
+  // Every valid estate is accepted, however large, and nothing else is.
+  claim succeeds
+    == (deadlines.disclaimer_deadline(died) is not none
+      and family.are_in_order(heirs)
+      and gifts.are_valid(will, heirs.map(heir => heir.name))
+      and every heir in heirs {
+        not heir.parents.is_empty() or gifts.names_taker(will, heir.name)
+      })
+
   claim if succeeds {
     result.name == old name and result.died == died and result.windows.is_empty()
   }

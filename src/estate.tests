@@ -52,6 +52,16 @@ test "an heir who is found later needs a parent" {
   expect describe_shares(estate) == "Sam 1/3, Bo 1/3, Cal 1/6, Dee 1/6"
 }
 
+test "twenty gifts are accepted, and one that lapses goes to the other nineteen" {
+  heirs = List.filled_by(20, i => Heir { name: "heir {i}" })
+  will = heirs.map(heir => Gift { share: Fraction(1, 20), takers: [heir.name] })
+  var estate = Estate("Okafor", date("2026-05-31"), heirs, will)
+  expect describe_shares(estate) == heirs.map(heir => "{heir.name} 1/20").join(", ")
+
+  _ = estate.disclaim("heir 0", date("2026-12-01"))
+  expect describe_shares(estate) == heirs[1..].map(heir => "{heir.name} 1/19").join(", ")
+}
+
 test "an heir who died first is passed over" {
   var estate = sample_estate()
   estate.record_predeceased("Ann")

@@ -10,6 +10,14 @@ import ./refusals { Refusal }
 // parents who are heirs too, and never the decedent.
 pub data Heir { name: Text, parents: List<Text> = [] }
 
+// True if each heir is listed once, and after their parents.
+pub spec fn are_in_order(heirs: [Heir]) -> Bool {
+  every i, heir in heirs {
+    earlier = heirs[..i].map(other => other.name)
+    not earlier.has(heir.name) and every parent in heir.parents { earlier.has(parent) }
+  }
+}
+
 type Person { name: Text }
 
 // A child may have two parents among the heirs, so the links are many-to-many.

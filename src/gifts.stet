@@ -29,10 +29,23 @@ spec fn are_positions_of(found: [Size], names: [Text], family: Family) -> Bool {
   }
 }
 
+// True if the gifts add up to 1, and each has a share and some takers, who are among `heirs`.
+pub spec fn are_valid(gifts: [Gift], heirs: [Text]) -> Bool {
+  total_of(gifts).equals(ratios.ratio(1, 1)) and every gift in gifts {
+    gift.share.numerator.value() > 0
+      and gift.takers.size > 0
+      and are_each_once_from(gift.takers, heirs)
+  }
+}
+
+spec fn are_each_once_from(takers: [Text], heirs: [Text]) -> Bool {
+  every i, taker in takers { heirs.has(taker) and not takers[..i].has(taker) }
+}
+
 // Fails unless the gifts give away exactly the whole estate, to members of the family.
 pub fn check_all(gifts: [Gift], family: Family) -> List<CheckedGift> {
   claim if succeeds { are_same(result, gifts, family) }
-  claim if succeeds { total_of(gifts).equals(ratios.ratio(1, 1)) }
+  claim succeeds == are_valid(gifts, family.names())
 
   var checked = List<CheckedGift>(), total = Fraction(0, 1)
   for index, gift in gifts {
@@ -51,7 +64,8 @@ pub fn check_all(gifts: [Gift], family: Family) -> List<CheckedGift> {
     )
   }
 
-  if total != Fraction(1, 1) { fail Refusal.wrong_total(total) }
+  proof ratios.equals_is_transitive(ratios.of(total), total_of(gifts), ratios.ratio(1, 1))
+  if total.numerator.compare(total.denominator) != 0 { fail Refusal.wrong_total(total) }
   checked
 }
 
@@ -83,6 +97,7 @@ spec fn total_of(gifts: [Gift]) -> Ratio {
 
 fn positions(takers: [Text], family: Family) -> List<Size> {
   claim if succeeds { are_positions_of(result, takers, family) }
+  claim succeeds == are_each_once_from(takers, family.names())
 
   var found = Set<Size>()
   for name in takers {
