@@ -1,27 +1,7 @@
 # Notes
 
 ## Open questions
-- **How long is a creditor window?** The spec doesn't say, and it differs by state and by kind of
-  notice. So there's no default: each notice comes with its own period, in months or days.
-- **Who takes when nobody is left?** If every taker and descendant has died or disclaimed, the whole
-  estate is one share marked `:unclaimed`. The package doesn't guess at remoter kin or the state.
-- **Which "other takers" get a share, and in what proportions?** The nearest ones: first the heir's
-  brothers and sisters, if the share came through a parent, then the other takers of the same gift,
-  and last the other gifts, in proportion to their sizes. Descendants take per stirpes. A state that
-  divides per capita at each generation would get other answers.
-- **Is a deadline ever extended?** Never, as the spec words it: not for a weekend, a holiday, or an
-  heir who is under 21, though tax law can allow more time for those.
-- **Should a disclaimer with a future date be refused?** It takes effect at once, and ends that
-  heir's reminders, so a mistyped date can hide a deadline. Refusing it would need today's date.
-- **Is a name enough to tell estates apart in a History?** Of two estates called "Smith" whose
-  "published" windows close on the same day, only the first is reminded. A docket number would
-  settle it, but would change the saved History.
-- **Is five minutes the right default for `max_wait`?** It's for each attempt, so a server that's
-  stuck costs an hour for every twelve reminders, and on a deadline's day that can make others miss
-  it. A shorter one would cut off more handlers that are merely slow.
-- **Is it enough to notice within a second that the machine has slept?** A handler that wakes with
-  less than that left to wait still sends, even days after its deadline, which breaks rule 6. A
-  shorter `check_every` narrows the gap, and no interval closes it.
+None.
 
 ## What must always hold
 1. An heir's deadline is the same day nine months after the death, or the last day of that month if
@@ -30,7 +10,9 @@
 3. A timely disclaimer gives exactly the shares that would follow if the heir had died first.
 4. The shares are exact fractions, and always add up to the whole estate.
 5. Nothing goes to someone who died first or disclaimed in time.
-6. No reminder runs after its deadline has passed, not even as a retry.
+6. No reminder runs after its deadline has passed, not even as a retry. The limit is that a
+   machine's sleep is only noticed at the next `check_every`, which is one second by default. A
+   handler that wakes with less than that left to wait still sends, even days after its deadline.
 7. A reminder that fails is tried again while there's time, and one that succeeded isn't repeated.
    The exception is that a success doesn't count while it's dated more than one day after today, in
    the scheduler's time zone, since a repeat costs less than a miss. The next success replaces it.
@@ -43,7 +25,11 @@
 12. Every heir in an estate is named in a gift, or descends from someone who is.
 
 ## Other rules
-- A disclaimer on the day of the deadline is timely. Its date decides, and not when it's entered.
+- Each notice gives its own period, in months or days. There's no default.
+- No deadline is ever extended: not for a weekend, a holiday, or an heir who is under 21.
+- A disclaimer on the day of the deadline is timely. Its date alone decides, and not when it's
+  entered. One that's dated in the future takes effect at once, and if it's timely, ends that heir's
+  reminders.
 - Of an heir's disclaimers, the earliest counts. None can be withdrawn.
 - A descendant may disclaim before any share has come to them. They get reminders too, since a
   parent could disclaim on the last day.
@@ -55,8 +41,13 @@
   Each notice of an estate, and each handler of a scheduler, needs its own name too.
 - An heir who could never take is refused even if they're someone's parent. The refusal names the
   first such heir, and any other refusal of the same entry comes before it.
+- Descendants take per stirpes, and a lapsed share goes to the nearest takers, in the order that
+  README.md gives. With nobody left the estate is `:unclaimed`, and doesn't go to remoter kin.
 - An heir may take under several gifts, and through each of their parents. The amounts add up.
 - A notice can't be dated before the death, and the day of the notice isn't counted in its period.
+- An estate's name is all that tells it apart in a History.
+- `max_wait` is five minutes by default, and is for each attempt. So a server that's stuck costs an
+  hour for every twelve reminders, and on a deadline's day that can use up the time that's left.
 - If several of a handler's reminder days were missed, one reminder makes up for them all.
 - An estate's reminders run in order of deadline, and each deadline's in the order that the handlers
   were registered.

@@ -67,7 +67,7 @@ The share of an heir who died first or disclaimed in time goes to their descenda
 If none is left, it goes to the nearest other takers: brothers and sisters if it came through a
 parent, then the rest of the same gift, and then the other gifts in proportion. So to keep a share
 among brothers and sisters, name them in one gift, or name their parent. If nobody at all is left,
-the estate is `:unclaimed`. NOTES.md lists the choices that a lawyer should confirm.
+the estate is `:unclaimed`. NOTES.md has the finer rules.
 
 The package saves nothing. Keep your entries, and build the estate from them again when your program
 starts, or to correct a mistake.
@@ -96,7 +96,8 @@ in the same way. **Two kinds of panic can't be contained, and still end the prog
 `atomic` block.
 
 Save the History after each call. If the program stops before that, or a handler fails after it has
-sent something, the reminder goes out again. Estates that share a History need different names, or
+sent something, the reminder goes out again. An estate's name is all that tells it apart in a
+History, so put the docket number in it, as in "Okafor 2026-P-0417". If two have the same name,
 one's reminder can be taken for the other's, and never sent.
 
 A run on a clock that's wrongly ahead dates its successes in the future. A success doesn't count
