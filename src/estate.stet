@@ -111,12 +111,6 @@ pub fn Estate.new(take name: Text, died: Date, heirs: [Heir], will: [Gift]) -> E
 proof fn taker_is_named(kin: Family, will: [Gift], checked: [CheckedGift], heir: Int) {
   require gifts.are_same(checked, will, kin) and 0 <= heir < kin.size()
   claim if gifts.names_taker(will, kin.name_at(heir)) { succession.is_named(heir, checked) }
-
-  prove every other in 0..kin.size() {
-    other == heir or kin.name_at(other) != kin.name_at(heir)
-  } by {
-    family.names_differ(kin, heir, other)
-  }
 }
 
 // Adds a descendant who was found after the estate was entered.

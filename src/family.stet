@@ -102,15 +102,6 @@ pub spec fn Family.has_parent(self, child: Int) -> Bool {
 pub proof fn parent_comes_first(family: Family, parent: Str, child: Int) {
   require 0 <= child < family.size() and family.is_parent(parent, family.name_at(child))
   claim family.has_parent(child)
-
-  if family.people.find(parent) is some(id) {
-    prove family.name_at(family.people.by_id.position_of(id)) == parent
-  }
-}
-
-pub proof fn names_differ(family: Family, one: Int, other: Int) {
-  require 0 <= one < family.size() and 0 <= other < family.size()
-  claim one == other or family.name_at(one) != family.name_at(other)
 }
 
 pub fn Family.position_of(self, name: Str) -> Size {
