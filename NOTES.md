@@ -1,7 +1,9 @@
 # Notes
 
 ## Open questions
-None.
+- **Is it enough to contain what Stet can?** A handler can still break rules 10 and 11 by a panic or
+  an endless loop in a shared value's `edit self` method or an `atomic` block, or by a call that
+  blocks the whole thread. Only running each handler as a separate program would contain those.
 
 ## What must always hold
 1. An heir's deadline is the same day nine months after the death, or the last day of that month if

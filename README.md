@@ -155,7 +155,7 @@ These hold for every call that returns. They take the claims of Stet's own libra
   handler, with all of its days and its time limits, and changes no other.
 - Unless it's canceled, a run comes to every handler for every deadline. There it makes one attempt
   exactly if the deadline hasn't passed, one of the handler's days has come, and its latest success
-  isn't dated from that day to tomorrow.
+  isn't dated from that day to tomorrow. Telling whether it's canceled is only tested.
 - A reminder names its estate and deadline, and its `days_left` is the true count from the day that
   its attempt began, in the scheduler's time zone. How it prints is only tested.
 - A success changes one entry of the History, and any other outcome changes none. That each handler
@@ -173,8 +173,8 @@ These hold for every call that returns. They take the claims of Stet's own libra
 - That an attempt calls its handler, and that the run reports it and its outcome truly. Runs are
   compared with a checklist over random days, failures and wrong clocks, with the History saved and
   loaded in between. There's also a simulation with lost mail and a clock that jumps.
-- That a handler which panics fails, that one which hangs fails after its `max_wait`, and that the
-  others then have their turn.
+- That a handler which panics fails, that one which hangs or loops fails after its `max_wait`, and
+  that the others then have their turn.
 - That a handler which is still waiting at midnight has its waits canceled, to the millisecond, even
   on a day when the clocks change, and within a second if the machine was asleep. Work that doesn't
   wait can go on for ten seconds more, and what another server has received can't be called back.
