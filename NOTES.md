@@ -1,17 +1,16 @@
 # Notes
 
 ## Open questions
-- **Is it enough to contain what Stet can?** A handler can still break rules 10 and 11 by a panic or
-  an endless loop in a shared value's `edit self` method or an `atomic` block, or by a call that
-  blocks the whole thread. Only running each handler as a separate program would contain those.
+None.
 
 ## What must always hold
 1. An heir's deadline is the same day nine months after the death, or the last day of that month if
    it has no such day.
-2. A disclaimer dated after its deadline never changes anyone's share.
-3. A timely disclaimer gives exactly the shares that would follow if the heir had died first.
-4. The shares are exact fractions, and always add up to the whole estate.
-5. Nothing goes to someone who died first or disclaimed in time.
+2. A disclaimer dated after its deadline, whole or part, never changes anyone's share.
+3. Once an heir has disclaimed everything in time, the shares are exactly those that would follow if
+   they had died first.
+4. The shares, with anything unclaimed, are exact fractions, and always add up to the whole estate.
+5. Nothing goes to someone who died first or disclaimed everything in time.
 6. No reminder runs after its deadline has passed, not even as a retry. The limit is that a
    machine's sleep is only noticed at the next `check_every`, which is one second by default. A
    handler that wakes with less than that left to wait still sends, even days after its deadline.
@@ -21,22 +20,42 @@
 8. A share that's passed over goes to the heir's descendants, or else to the other takers.
 9. A notice changes no share, and neither a notice nor a new heir changes anyone's standing.
 10. A handler that never answers holds up the others for no more than its `max_wait` each time, and
-    ten seconds more if it doesn't stop when it's told to.
+    ten seconds more if it doesn't stop when it's told to. The limit is an endless loop in a shared
+    value's `edit self` method or an `atomic` block, or a call that blocks the whole thread. Those
+    can't be stopped.
 11. However one handler ends, by failing, hanging or panicking, every other reminder that's due
-    still has its turn while there's time.
+    still has its turn while there's time. Rule 10's limit applies here too, and a panic in such a
+    method or block ends the program.
 12. Every heir in an estate is named in a gift, or descends from someone who is.
+13. An heir who disclaims a fraction in time gives up exactly that fraction of what they'd otherwise
+    take, and it goes just where it would had they died first.
 
 ## Other rules
 - Each notice gives its own period, in months or days. There's no default.
 - No deadline is ever extended: not for a weekend, a holiday, or an heir who is under 21.
 - A disclaimer on the day of the deadline is timely. Its date alone decides, and not when it's
-  entered. One that's dated in the future takes effect at once, and if it's timely, ends that heir's
-  reminders.
-- Of an heir's disclaimers, the earliest counts. None can be withdrawn.
+  entered. One that's dated in the future takes effect at once, and if it's timely and leaves the
+  heir nothing, ends their reminders.
+- Of an heir's whole disclaimers, the earliest counts. No disclaimer or part can be withdrawn.
+- A part is a fraction of the heir's entire interest, and not of what's left, so their timely parts
+  add up. Late parts count toward nothing. A fraction of 1 is a whole disclaimer, and not a part.
+- A part is first refused for whatever a whole disclaimer would be. Then come, in this order: a
+  fraction of 0 or above 1, even if it's late; a timely part with the date of another of that
+  heir's parts; one that takes their parts above 1; and one that would leave more than ten heirs
+  partly disclaimed. Parts never cause a whole disclaimer to be refused.
+- An heir whose timely parts total less than 1 is partly disclaimed, and keeps their deadline and
+  its reminders. Recording a part repeats no reminder. Once the parts total 1, the heir has
+  disclaimed, as of the latest one's date.
+- A timely whole disclaimer overrides any parts. They're still recorded and checked, and if they
+  total 1, the earlier of the two dates counts. An heir who has disclaimed everything, or died
+  first, isn't one of the ten.
+- When an heir is partly disclaimed by f, everyone takes (1 − f) of what they'd take without that
+  heir's parts, plus f of what they'd take had the heir died first. That holds for each such heir,
+  with everyone else's disclaimers in force, so the order of entry changes no share.
 - A descendant may disclaim before any share has come to them. They get reminders too, since a
   parent could disclaim on the last day.
-- An heir whose only disclaimers are late keeps their deadline and its reminders, since an earlier
-  disclaimer may still be entered.
+- An heir whose only disclaimers are late, whole or part, has disclaimed late as of the earliest.
+  They keep their deadline and its reminders, since an earlier disclaimer may still be entered.
 - Recording that an heir died first overrides any disclaimer of theirs. An heir who died after the
   decedent still takes.
 - Names are compared exactly, so two heirs with the same name need something to tell them apart.
@@ -44,7 +63,8 @@
 - An heir who could never take is refused even if they're someone's parent. The refusal names the
   first such heir, and any other refusal of the same entry comes before it.
 - Descendants take per stirpes, and a lapsed share goes to the nearest takers, in the order that
-  README.md gives. With nobody left the estate is `:unclaimed`, and doesn't go to remoter kin.
+  README.md gives. What nobody is left to take is `:unclaimed`, and doesn't go to remoter kin. It
+  may be only part of the estate, and is listed last.
 - An heir may take under several gifts, and through each of their parents. The amounts add up.
 - A notice can't be dated before the death, and the day of the notice isn't counted in its period.
 - An estate's name is all that tells it apart in a History.
