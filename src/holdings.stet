@@ -93,6 +93,26 @@ pub fn Holdings.pass_on(edit self, giver: Size, takers: [Size]) {
   }
 }
 
+// Gives each holder (1 - fraction) of their amount here, plus that fraction of their amount in
+// `other`.
+pub fn Holdings.blend(self, other: Holdings, fraction: Fraction) -> Holdings {
+  require other.parts.size == @parts.size and not @whole.is_zero() and not other.whole.is_zero()
+  claim result.parts.size == @parts.size and not result.whole.is_zero()
+  claim every holder in 0..@parts.size {
+    result.amount(holder).equals(@amount(holder).blend(other.amount(holder), ratios.of(fraction)))
+  }
+
+  kept = fraction.denominator.checked_sub(fraction.numerator) else panic("it's never above 1")
+
+  // Using the least common multiple of the wholes keeps the numbers small through many blends.
+  own_factor = fractions.missing_factor(@whole, other.whole)
+  common = @whole.mul(own_factor)
+  other_factor = fractions.divided(common, other.whole)
+  own = scaled(@parts, own_factor.mul(kept))
+  others = scaled(other.parts, other_factor.mul(fraction.numerator))
+  Holdings { parts: added(own, others), whole: common.mul(fraction.denominator) }
+}
+
 fn Holdings.cut_finer(edit self, factor: Nat) {
   claim @whole.value() == (old @whole).value() * factor.value() and @parts.size == old @parts.size
   claim every i, part in old @parts { @parts[i].value() == part.value() * factor.value() }
@@ -120,4 +140,20 @@ fn scaled(parts: [Nat], factor: Nat) -> List<Nat> {
   }
 
   products
+}
+
+fn added(parts: [Nat], others: [Nat]) -> List<Nat> {
+  require others.size == parts.size
+  claim total(result) == total(parts) + total(others)
+  claim result.size == parts.size
+  claim every i, part in parts { result[i].value() == part.value() + others[i].value() }
+
+  var sums = List<Nat>()
+  for done, part in parts {
+    invariant total(sums) == total(parts[..done]) + total(others[..done])
+
+    sums.push(part.add(others[done]))
+  }
+
+  sums
 }

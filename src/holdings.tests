@@ -15,3 +15,11 @@ test "an amount is split equally, and added to what the takers hold" {
   holdings.pass_on(1, [2, 3])
   expect holdings.text() == "0 0 1/2 1/2"
 }
+
+test "a blend takes its fraction from one division, and the rest from the other" {
+  halves = Holdings([Fraction(1, 2), Fraction(1, 2), Fraction(0, 1)])
+  thirds = Holdings([Fraction(0, 1), Fraction(1, 3), Fraction(2, 3)])
+  expect halves.blend(thirds, Fraction(1, 4)).text() == "3/8 11/24 1/6"
+  expect halves.blend(thirds, Fraction(0, 1)).text() == halves.text()
+  expect halves.blend(thirds, Fraction(1, 1)).text() == thirds.text()
+}

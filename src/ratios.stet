@@ -34,6 +34,18 @@ pub spec fn Ratio.out_of(self, whole: Ratio) -> Ratio {
   ratio(@numerator * whole.denominator, @denominator * whole.numerator)
 }
 
+pub spec fn Ratio.times(self, other: Ratio) -> Ratio {
+  ratio(@numerator * other.numerator, @denominator * other.denominator)
+}
+
+// 1 minus this.
+pub spec fn Ratio.rest(self) -> Ratio { ratio(@denominator - @numerator, @denominator) }
+
+// (1 - fraction) of this, plus that fraction of `other`.
+pub spec fn Ratio.blend(self, other: Ratio, fraction: Ratio) -> Ratio {
+  @times(fraction.rest()).plus(other.times(fraction))
+}
+
 pub spec fn sum(amounts: [Ratio]) -> Ratio {
   last = amounts.last() else return zero()
   sum(amounts[..amounts.size - 1]).plus(last)
