@@ -1,5 +1,5 @@
-// Divides an estate, given who is passed over. It isn't told why they are, so it can't treat an
-// heir who disclaimed any differently from one who died first.
+// Divides an estate, given who is passed over or partly disclaimed. It isn't told why someone is
+// passed over, so it can't treat an heir who disclaimed any differently from one who died first.
 
 part proofs/division
 
@@ -8,9 +8,9 @@ import ./fractions { Fraction }
 import ./gifts { CheckedGift }
 import ./holdings { Holdings }
 import ./ratios
-import ./succession { Facts }
+import ./succession { Facts, Succession }
 
-// The estate is `:unclaimed` if none of the takers or their descendants is left.
+// What none of the takers or their descendants is left to take is `:unclaimed`.
 pub type Taker = heir(Text) | unclaimed
 
 pub Taker is Shown {
@@ -24,27 +24,63 @@ pub Taker is Shown {
 
 pub data Share { taker: Taker, fraction: Fraction }
 
-// Returns a share for each heir who takes something, in the family's order. `is_passed_over` is
-// indexed by position.
-pub fn divide(family: Family, gifts: [CheckedGift], is_passed_over: [Bool]) -> List<Share> {
+// How much an heir still has of whatever comes to them.
+pub type Interest = intact | partly_disclaimed(Fraction) | passed_over
+
+// Returns a share for each heir who takes something, in the family's order, and then for anything
+// that's unclaimed. `interests` is indexed by position.
+pub fn divide(family: Family, gifts: [CheckedGift], interests: [Interest]) -> List<Share> {
+  require interests.size == family.size()
+  spec rule = Succession { family, gifts, interests }
+
+  claim rule.are_right_shares(result)
+  claim is_whole_estate(result)
+
+  held = blended_holdings(family, gifts, interests)
+  shares = list_shares(held, family.names())
+  proof lists_right(rule, held, family.names(), shares)
+  shares
+}
+
+// Divides the estate both with and without each heir who is partly disclaimed, so each one doubles
+// the work. No shortcut through the family would do, since what an heir disclaims may spread to
+// the other gifts, in proportions that depend on who else is passed over.
+fn blended_holdings(family: Family, gifts: [CheckedGift], interests: [Interest]) -> Holdings {
+  require interests.size == family.size()
+  spec rule = Succession { family, gifts, interests }
+
+  claim result.parts.size == family.size() + 1 and not result.whole.is_zero()
+  claim every taker in 0..=family.size() { result.amount(taker).equals(rule.share(taker)) }
+
+  if interests.find_where(interest => interest is :partly_disclaimed(_)) is some(heir)
+      and interests[heir] is :partly_disclaimed(fraction) {
+    var supposed = copy interests
+    supposed[heir] = :intact
+    if_kept = blended_holdings(family, gifts, supposed)
+    supposed[heir] = :passed_over
+    if_dead = blended_holdings(family, gifts, supposed)
+    return if_kept.blend(if_dead, fraction)
+  }
+
+  var held = plain_holdings(family, gifts, interests.map(interest => interest is :passed_over))
+  held.add_last_resort()
+  held
+}
+
+// Returns what each heir takes if nobody is partly disclaimed. The whole is zero if nobody is left.
+fn plain_holdings(family: Family, gifts: [CheckedGift], is_passed_over: [Bool]) -> Holdings {
   require is_passed_over.size == family.size()
   spec facts = Facts { family, gifts, is_passed_over }
 
-  claim facts.are_right_shares(result)
-  claim is_whole_estate(result)
-  claim every share in result {
-    if share.taker is :heir(name) {
-      any position, each in family.names() { each == name and not is_passed_over[position] }
-    }
-  }
+  claim result.parts.size == family.size()
+  claim result.whole.is_zero() == facts.total_given().is_zero()
+  claim every heir in 0..family.size() { result.amount(heir).equals(facts.share(heir)) }
 
   is_open = open_lines(family, is_passed_over, proof_only(facts))
   weights = first_weights(gifts, is_open, proof_only(facts))
   var held = Holdings(weights)
   proof starts_right(facts, weights, held)
-  if held.whole.is_zero() {
-    return [Share { taker: :unclaimed, fraction: Fraction(1, 1) }]
-  }
+  if held.whole.is_zero() { return held }
 
   // Parents come first, so all that's coming to a person has arrived by their turn.
   for position in 0..family.size() {
@@ -64,9 +100,7 @@ pub fn divide(family: Family, gifts: [CheckedGift], is_passed_over: [Bool]) -> L
     }
   }
 
-  shares = list_shares(held, family.names())
-  proof ends_right(facts, held, family.names(), shares)
-  shares
+  held
 }
 
 // A person's line is open if they can take, or one of their descendants can. Nothing is sent down a
@@ -155,15 +189,11 @@ fn first_weights(gifts: [CheckedGift], is_open: [Bool], facts: ProofOnly<Facts>)
   weights
 }
 
+// The holder after the last name holds what's unclaimed.
 fn list_shares(held: Holdings, names: [Text]) -> List<Share> {
-  require names.size == held.parts.size and not held.whole.is_zero()
-  claim lists(result, held, names, names.size)
+  require held.parts.size == names.size + 1 and not held.whole.is_zero()
+  claim lists(result, held, names, held.parts.size)
   claim is_whole_estate(result)
-  claim every share in result {
-    if share.taker is :heir(name) {
-      any position, each in names { each == name and not held.parts[position].is_zero() }
-    }
-  }
 
   var shares = List<Share>()
   for position, part in held.parts {
@@ -171,8 +201,8 @@ fn list_shares(held: Holdings, names: [Text]) -> List<Share> {
     invariant lists(shares, held, names, position)
 
     if part.is_zero() { continue }
-    share = Share { taker: :heir(names[position]), fraction: fractions.reduced(part, held.whole) }
-    shares.push(share)
+    taker: Taker = if position < names.size { :heir(names[position]) } else { :unclaimed }
+    shares.push(Share { taker, fraction: fractions.reduced(part, held.whole) })
   }
 
   shares

@@ -2,11 +2,11 @@
 
 import time { Date }
 import ./deadlines { Deadline, Period, Window }
-import ./division { Share }
+import ./division { Interest, Share }
 import ./family { Family, Heir }
 import ./gifts { CheckedGift, Gift }
 import ./refusals { Refusal }
-import ./succession { Facts }
+import ./succession { Succession }
 
 pub type Timing = timely | late
 
@@ -255,7 +255,7 @@ pub fn Estate.standing(self, heir: Str) -> Standing fails Refusal {
 // Returns who takes what as things stand, in the order that the heirs were entered. Heirs who take
 // nothing are left out.
 pub fn Estate.shares(self) -> List<Share> {
-  claim @facts().are_right_shares(result)
+  claim @rule().are_right_shares(result)
   claim division.is_whole_estate(result)
   claim every share in result {
     if share.taker is :heir(heir) { not @is_passed_over(heir) }
@@ -264,11 +264,11 @@ pub fn Estate.shares(self) -> List<Share> {
   // Nobody who is next in line is left with nothing, and nobody else takes anything.
   claim every position, heir in @family.names() {
     result.any(share => share.taker is :heir(name) and name == heir)
-      == (@facts().is_in_line(position) and not @is_passed_over(heir))
+      == (@rule().facts().is_in_line(position) and not @is_passed_over(heir))
   }
 
-  shares = division.divide(@family, @gifts, @family.names().map(heir => @is_passed_over(heir)))
-  proof succession.those_in_line_take(@facts(), @family.names(), shares)
+  shares = division.divide(@family, @gifts, @family.names().map(heir => @interest(heir)))
+  proof succession.those_in_line_take(@rule(), @family.names(), shares)
   shares
 }
 
@@ -291,10 +291,18 @@ pub proof fn every_heir_could_take(estate: Estate, heir: Int) {
   }
 }
 
-spec fn Estate.facts(self) -> Facts {
+spec fn Estate.rule(self) -> Succession {
   standings = range_list(0, @family.size()).map(heir => @known_standing(@family.name_at(heir)))
-  is_passed_over = standings.map(standing => standing is :predeceased | :disclaimed(_))
-  Facts { family: @family, gifts: @gifts, is_passed_over }
+  interests = standings.map(standing => match standing {
+    :eligible | :disclaimed_late(_) => Interest.intact
+    :predeceased | :disclaimed(_) => Interest.passed_over
+  })
+
+  Succession { family: @family, gifts: @gifts, interests }
+}
+
+fn Estate.interest(self, heir: Str) -> Interest {
+  if @is_passed_over(heir) { :passed_over } else { :intact }
 }
 
 fn Estate.timing(self, dated: Date) -> Timing {

@@ -93,6 +93,22 @@ pub fn Holdings.pass_on(edit self, giver: Size, takers: [Size]) {
   }
 }
 
+// Adds a holder at the end, who holds everything if nobody else holds anything, and else nothing.
+pub fn Holdings.add_last_resort(edit self) {
+  spec last = old @parts.size
+
+  claim @parts.size == last + 1 and not @whole.is_zero()
+  claim every holder in 0..last { @amount(holder).equals((old self).amount(holder)) }
+  claim @amount(last).equals(ratio(if (old @whole).is_zero() { 1 } else { 0 }, 1))
+
+  if @whole.is_zero() {
+    @whole = Nat.from_u64(1)
+    @parts.push(@whole)
+  } else {
+    @parts.push(Nat.zero())
+  }
+}
+
 // Gives each holder (1 - fraction) of their amount here, plus that fraction of their amount in
 // `other`.
 pub fn Holdings.blend(self, other: Holdings, fraction: Fraction) -> Holdings {

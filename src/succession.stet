@@ -3,30 +3,60 @@
 
 part proofs/succession
 
-import ./division { Share }
+import ./division { Interest, Share }
 import ./family { Family }
 import ./gifts { CheckedGift }
 import ./ratios { Ratio }
 
-// All that the shares depend on. People are known by their positions in the family.
-pub spec data Facts { family: Family, gifts: List<CheckedGift>, is_passed_over: List<Bool> }
+// All that the shares depend on. People are known by their positions in the family, and the
+// position after the last stands for what's unclaimed.
+pub spec data Succession { family: Family, gifts: List<CheckedGift>, interests: List<Interest> }
 
-// True if `shares` lists everyone who is entitled to something, in order and with that amount.
-pub spec fn Facts.are_right_shares(self, shares: [Share]) -> Bool {
-  if @total_given().is_zero() { return shares.size == 1 and shares[0].taker is :unclaimed }
-  @are_shares_of(shares, @everyone().filter(heir => @takes(heir)))
-}
-
-pub spec fn Facts.are_shares_of(self, shares: [Share], heirs: [Int]) -> Bool {
-  shares.size == heirs.size and every i, heir in heirs {
-    shares[i].taker is :heir(name)
-      and name == @family.name_at(heir)
-      and ratios.of(shares[i].fraction).equals(@received(heir))
+// True if `shares` lists every taker who is entitled to something, in order and with that amount.
+pub spec fn Succession.are_right_shares(self, shares: [Share]) -> Bool {
+  takers = range_list(0, @family.size() + 1).filter(taker => not @share(taker).is_zero())
+  shares.size == takers.size and every i, taker in takers {
+    ratios.of(shares[i].fraction).equals(@share(taker)) and match shares[i].taker {
+      :heir(name) => taker < @family.size() and name == @family.name_at(taker)
+      :unclaimed => taker == @family.size()
+    }
   }
 }
 
-pub spec fn Facts.takes(self, heir: Int) -> Bool {
-  not @is_out(heir) and not @received(heir).is_zero()
+// If an heir is partly disclaimed by f, a taker has (1 - f) of what they'd have without that heir's
+// parts, plus f of what they'd have if that heir had died first.
+pub spec fn Succession.share(self, taker: Int) -> Ratio {
+  decreases @interests.count(interest => interest is :partly_disclaimed(_))
+
+  if @interests.find_where(interest => interest is :partly_disclaimed(_)) is some(heir)
+      and @interests[heir] is :partly_disclaimed(fraction) {
+    if_kept = @supposing(heir, :intact).share(taker)
+    return if_kept.blend(@supposing(heir, :passed_over).share(taker), ratios.of(fraction))
+  }
+
+  @facts().share(taker)
+}
+
+pub spec fn Succession.supposing(self, heir: Int, interest: Interest) -> Succession {
+  if not 0 <= heir < @interests.size { return self }
+  Succession { ..self, interests: @interests.with_item_at(heir, interest) }
+}
+
+// The facts once everyone who has disclaimed anything in time is passed over.
+pub spec fn Succession.facts(self) -> Facts {
+  is_passed_over = @interests.map(interest => interest is not :intact)
+  Facts { family: @family, gifts: @gifts, is_passed_over }
+}
+
+// All that the shares depend on when nobody is partly disclaimed.
+pub spec data Facts { family: Family, gifts: List<CheckedGift>, is_passed_over: List<Bool> }
+
+pub spec fn Facts.share(self, taker: Int) -> Ratio {
+  if taker == @family.size() {
+    return ratios.ratio(if @total_given().is_zero() { 1 } else { 0 }, 1)
+  }
+
+  if @is_out(taker) { ratios.zero() } else { @received(taker) }
 }
 
 // All that comes to a person. If they're passed over, it goes on to their children.

@@ -37,9 +37,10 @@ spec fn has_reached(facts: Facts, held: Holdings, people: Int) -> Bool {
 spec fn lists(shares: [Share], held: Holdings, names: [Text], people: Int) -> Bool {
   holders = range_list(0, people).filter(holder => not held.amount(holder).is_zero())
   shares.size == holders.size and every i, holder in holders {
-    shares[i].taker is :heir(name)
-      and names.get(holder) == name
-      and ratios.of(shares[i].fraction).equals(held.amount(holder))
+    ratios.of(shares[i].fraction).equals(held.amount(holder)) and match shares[i].taker {
+      :heir(name) => names.get(holder) == name
+      :unclaimed => holder == names.size
+    }
   }
 }
 
@@ -112,27 +113,27 @@ proof fn passes_nothing(facts: Facts, held: Holdings, parent: Int) {
   }
 }
 
-proof fn ends_right(facts: Facts, held: Holdings, names: [Text], shares: [Share]) {
-  require names.size == facts.family.size()
-    and every heir, name in names { name == facts.family.name_at(heir) }
-  require has_reached(facts, held, names.size) and lists(shares, held, names, names.size)
-  require every heir in 0..names.size {
-    if facts.is_out(heir) { held.amount(heir).is_zero() }
+proof fn lists_right(rule: Succession, held: Holdings, names: [Text], shares: [Share]) {
+  spec everyone = range_list(0, names.size + 1)
+
+  require names.size == rule.family.size()
+    and every heir, name in names { name == rule.family.name_at(heir) }
+  require every taker in 0..=names.size { held.amount(taker).equals(rule.share(taker)) }
+  require lists(shares, held, names, names.size + 1)
+
+  claim rule.are_right_shares(shares)
+
+  prove every taker in everyone { rule.share(taker).is_zero() == held.amount(taker).is_zero() } by {
+    ratios.equals_keep_sign(held.amount(taker), rule.share(taker))
   }
 
-  claim facts.are_shares_of(shares, facts.everyone().filter(heir => facts.takes(heir)))
-
-  prove every heir in facts.everyone() { facts.takes(heir) == not held.amount(heir).is_zero() } by {
-    ratios.equals_keep_sign(held.amount(heir), facts.received(heir))
-  }
-
-  takers = facts.everyone().filter(heir => facts.takes(heir))
-  prove takers == range_list(0, names.size).filter(holder => not held.amount(holder).is_zero())
-  prove every i, heir in takers { ratios.of(shares[i].fraction).equals(facts.received(heir)) } by {
+  takers = everyone.filter(taker => not rule.share(taker).is_zero())
+  prove takers == everyone.filter(holder => not held.amount(holder).is_zero())
+  prove every i, taker in takers { ratios.of(shares[i].fraction).equals(rule.share(taker)) } by {
     ratios.equals_is_transitive(
       ratios.of(shares[i].fraction),
-      held.amount(heir),
-      facts.received(heir),
+      held.amount(taker),
+      rule.share(taker),
     )
   }
 }

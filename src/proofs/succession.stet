@@ -2,31 +2,17 @@
 
 part of succession
 
-pub proof fn those_in_line_take(facts: Facts, names: [Text], shares: [Share]) {
-  require facts.are_right_shares(shares) and names.size == facts.family.size()
-  require every heir, name in names { name == facts.family.name_at(heir) }
+pub proof fn those_in_line_take(rule: Succession, names: [Text], shares: [Share]) {
+  require rule.are_right_shares(shares) and names.size == rule.family.size()
+  require rule.interests.size == names.size
+  require every heir, name in names { name == rule.family.name_at(heir) }
   require every i in 0..names.size {
     every j in 0..i { names[i] != names[j] }
   }
 
   claim every heir in 0..names.size {
     shares.any(share => share.taker is :heir(name) and name == names[heir])
-      == (facts.is_in_line(heir) and not facts.is_out(heir))
-  }
-
-  takers = facts.everyone().filter(heir => facts.takes(heir))
-  prove every heir in 0..names.size {
-    facts.takes(heir) == (facts.is_in_line(heir) and not facts.is_out(heir))
-  } by {
-    sign_of_received(facts, heir, heir)
-  }
-
-  prove every heir in 0..names.size { facts.takes(heir) == takers.has(heir) }
-
-  prove every heir in 0..names.size {
-    if facts.total_given().is_zero() { not facts.takes(heir) }
-  } by {
-    nothing_to_receive(facts, heir, heir)
+      == (rule.facts().is_in_line(heir) and rule.interests[heir] is not :passed_over)
   }
 }
 
