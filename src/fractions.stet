@@ -36,6 +36,19 @@ pub fn Fraction.split(self, count: Denominator) -> Fraction {
   reduced(@numerator, @denominator.mul(Nat.from_u64(count)))
 }
 
+// Returns -1, 0 or 1, as the fraction is below 1, is 1 or is above it.
+pub fn compare_to_one(fraction: Fraction) -> Int {
+  fraction.numerator.compare(fraction.denominator)
+}
+
+// Returns 1 minus the fraction.
+pub fn rest(fraction: Fraction) -> Fraction {
+  claim identical(ratios.of(result), ratios.of(fraction).rest())
+
+  numerator = fraction.denominator.checked_sub(fraction.numerator) else panic("it's never above 1")
+  Fraction { numerator, denominator: fraction.denominator }
+}
+
 // Returns part / whole in lowest terms.
 pub fn reduced(part: Nat, whole: Nat) -> Fraction {
   require not whole.is_zero()

@@ -118,13 +118,11 @@ pub fn Holdings.blend(self, other: Holdings, fraction: Fraction) -> Holdings {
     result.amount(holder).equals(@amount(holder).blend(other.amount(holder), ratios.of(fraction)))
   }
 
-  kept = fraction.denominator.checked_sub(fraction.numerator) else panic("it's never above 1")
-
   // Using the least common multiple of the wholes keeps the numbers small through many blends.
   own_factor = fractions.missing_factor(@whole, other.whole)
   common = @whole.mul(own_factor)
   other_factor = fractions.divided(common, other.whole)
-  own = scaled(@parts, own_factor.mul(kept))
+  own = scaled(@parts, own_factor.mul(fractions.rest(fraction).numerator))
   others = scaled(other.parts, other_factor.mul(fraction.numerator))
   Holdings { parts: added(own, others), whole: common.mul(fraction.denominator) }
 }

@@ -18,6 +18,8 @@ pub spec fn of(fraction: Fraction) -> Ratio {
 
 pub spec fn Ratio.is_zero(self) -> Bool { @numerator == 0 }
 
+pub spec fn Ratio.is_above_one(self) -> Bool { @numerator > @denominator }
+
 pub spec fn Ratio.equals(self, other: Ratio) -> Bool {
   @numerator * other.denominator == other.numerator * @denominator
 }

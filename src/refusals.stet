@@ -14,6 +14,8 @@ pub type Refusal =
   | duplicate_handler(Text)
   | no_reminder_days(Text)
   | could_never_take(Text)
+  | duplicate_part(Date)
+  | too_little_left(Fraction)  // This holds what's left.
 
 pub Refusal is Shown {
   fn text(self) -> Text {
@@ -30,6 +32,8 @@ pub Refusal is Shown {
       :no_reminder_days(name) => "the handler {name} has no days to run on"
       :could_never_take(name) =>
         "{name} has no parents and is named in no gift, and so could never take"
+      :duplicate_part(date) => "this heir already has a part dated {date}"
+      :too_little_left(left) => "this heir has only {left} left to disclaim"
     }
   }
 }
