@@ -1,7 +1,7 @@
 import clock { FakeClock }
 import sim
 import tzdata
-import ./src/helpers { date, estate_left_to, sample_estate }
+import ./src/helpers { date, describe_shares, estate_left_to, sample_estate }
 
 port Mail {
   send(text: Str) within 1m -> accepted | down
@@ -127,6 +127,29 @@ test "a success that's dated tomorrow counts, and one that's dated later doesn't
   }
 
   expect Mail.texts.last() == "Okafor: Sam may disclaim until 2027-02-28 (9 days left)"
+}
+
+test "a part repeats no reminder, and they end once everything is disclaimed" {
+  var estate = estate_left_to(["Sam"]), sent = History()
+  with_scheduler(chicago(), (edit scheduler) => {
+    scheduler.register("email", [60, 7, 1], mail)
+    set_clock("2026-12-30T09:00:00-06:00")
+    expect describe(scheduler.run_due(estate, edit sent)) == "sent"
+
+    set_clock("2026-12-31T09:00:00-06:00")
+    _ = estate.disclaim_part("Sam", Fraction(1, 3), date("2026-12-31"))
+    expect describe_shares(estate) == "Sam 2/3, (unclaimed) 1/3"
+    expect scheduler.run_due(estate, edit sent).is_empty()
+
+    set_clock("2027-02-21T09:00:00-06:00")
+    expect describe(scheduler.run_due(estate, edit sent)) == "sent"
+    expect Mail.texts.last() == "Okafor: Sam may disclaim until 2027-02-28 (7 days left)"
+
+    _ = estate.disclaim_part("Sam", Fraction(2, 3), date("2027-02-22"))
+    set_clock("2027-02-27T09:00:00-06:00")
+    expect scheduler.run_due(estate, edit sent).is_empty()
+    expect describe_shares(estate) == "(unclaimed) 1"
+  })
 }
 
 test "one history serves several estates" {

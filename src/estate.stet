@@ -4,14 +4,24 @@ import time { Date }
 import ./deadlines { Deadline, Period, Window }
 import ./division { Interest, Share }
 import ./family { Family, Heir }
+import ./fractions { Fraction }
 import ./gifts { CheckedGift, Gift }
+import ./parts { Parts }
 import ./refusals { Refusal }
 import ./succession { Succession }
 
 pub type Timing = timely | late
 
 // An heir who is `:eligible` or `:disclaimed_late` takes whatever comes to them.
-pub type Standing = eligible | predeceased | disclaimed(Date) | disclaimed_late(Date)
+pub type Standing =
+  | eligible
+  | predeceased
+  | disclaimed(Date)
+  | disclaimed_late(Date)
+  | partly_disclaimed(Fraction)  // This holds the total of their timely parts.
+
+// Each one doubles the time that the shares take.
+const max_partly_disclaimed = 10
 
 pub type Estate {
   pub readonly name: Text,
@@ -21,8 +31,12 @@ pub type Estate {
   family: Family,
   gifts: List<CheckedGift>,
   predeceased: Set<Text> = Set(),
-  // Each heir's earliest disclaimer, so that a later one can't undo it.
+  // Each heir's earliest disclaimer, so that a later one can't undo it. Timely parts only count
+  // here once they total 1.
   disclaimers: Map<Text, Date> = Map(),
+  timely_parts: Map<Text, Parts> = Map(),
+  // Those with timely parts who aren't passed over, so that the limit needs no search.
+  partly_disclaimed: Set<Text> = Set(),
   // Each creditor window, by the name of the notice that opened it.
   pub readonly windows: Map<Text, Window> = Map(),
 }
@@ -48,10 +62,10 @@ pub type Estate {
   }
   claim every method except [add_heir] { identical(@family, old @family) }
   claim every method except [add_notice] { identical(@windows, old @windows) }
-  claim every method except [record_predeceased, disclaim] {
+  claim every method except [record_predeceased, disclaim, disclaim_part] {
     every heir: Text { @known_standing(heir) == (old self).known_standing(heir) }
   }
-  // No later entry brings back an heir who died first or disclaimed in time.
+  // No later entry brings back an heir who died first or disclaimed everything in time.
   claim every method {
     every heir: Text {
       if (old self).is_passed_over(heir) { @is_passed_over(heir) }
@@ -156,10 +170,11 @@ pub fn Estate.record_predeceased(edit self, heir: Str) fails Refusal {
 
   _ = @family.position_of(heir)
   _ = @predeceased.add(heir)
+  @partly_disclaimed.swap_remove(heir)
 }
 
-// Records a disclaimer, and says whether it was in time. That depends on the date that it bears,
-// and not on when it's entered.
+// Records a whole disclaimer, and says whether it was in time. That depends on the date that it
+// bears, and not on when it's entered.
 pub fn Estate.disclaim(edit self, heir: Str, dated: Date) -> Timing fails Refusal {
   claim fails == (not @family.has(heir) or @predeceased.has(heir) or dated < @died)
   claim if fails { identical(self, old self) }
@@ -169,31 +184,67 @@ pub fn Estate.disclaim(edit self, heir: Str, dated: Date) -> Timing fails Refusa
     @is_passed_over(anyone) == ((old self).is_passed_over(anyone) or is_this_one)
   }
 
-  // The earliest disclaimer counts, whether it's timely or late, and whenever it was entered.
   claim if succeeds {
-    earliest = match (old self).known_standing(heir) {
-      :disclaimed(other) | :disclaimed_late(other) => if other < dated { other } else { dated }
-      :eligible | :predeceased => dated
-    }
-
-    @known_standing(heir)
-      == if earliest <= @disclaimer_deadline {
-        :disclaimed(earliest)
-      } else {
-        :disclaimed_late(earliest)
-      }
+    @known_standing(heir) == (old self).standing_after(heir, dated)
   }
 
   claim every other: Text {
     other == heir or @known_standing(other) == (old self).known_standing(other)
   }
 
-  if @standing(heir) is :predeceased { fail Refusal.heir_predeceased(heir) }
-  if dated < @died { fail Refusal.before_death(dated) }
+  @check_may_disclaim(heir, dated)
   edit earliest = @disclaimers.get_or_insert(heir, dated)
   if dated < earliest { earliest = dated }
+  if @timing(dated) is :timely { @partly_disclaimed.swap_remove(heir) }
   @timing(dated)
 }
+
+// The standing that a whole disclaimer would give. The earliest counts, whether it's timely or
+// late, and whenever it was entered. Only a timely one overrides parts.
+spec fn Estate.standing_after(self, heir: Str, dated: Date) -> Standing {
+  was = @known_standing(heir)
+  earliest = match was {
+    :disclaimed(other) | :disclaimed_late(other) => if other < dated { other } else { dated }
+    :eligible | :predeceased | :partly_disclaimed(_) => dated
+  }
+
+  if earliest <= @disclaimer_deadline { return :disclaimed(earliest) }
+  if was is :partly_disclaimed(_) { was } else { :disclaimed_late(earliest) }
+}
+
+// Records that an heir disclaims a fraction of everything that would come to them, and says whether
+// it was in time. The fraction is of their entire interest, so their timely parts add up.
+pub fn Estate.disclaim_part(edit self, heir: Str, fraction: Fraction, dated: Date) -> Timing
+    fails Refusal {
+  @check_may_disclaim(heir, dated)
+  if fraction.numerator.is_zero() or fractions.compare_to_one(fraction) > 0 {
+    fail Refusal.bad_fraction(fraction)
+  }
+
+  // Only the date of a late part matters, just as for a late disclaimer of everything.
+  if fractions.compare_to_one(fraction) == 0 or @timing(dated) is :late {
+    return @disclaim(heir, dated)
+  }
+
+  var theirs = @parts_of(heir)
+  theirs.add(fraction, dated)
+  if theirs.completed_on() is some(latest) {
+    _ = @disclaim(heir, latest)
+  } else if not @is_passed_over(heir) and not @partly_disclaimed.has(heir) {
+    if @partly_disclaimed.size == max_partly_disclaimed { fail Refusal.too_many_partly_disclaimed }
+    @partly_disclaimed.add(heir)
+  }
+
+  @timely_parts[heir] = theirs
+  :timely
+}
+
+fn Estate.check_may_disclaim(self, heir: Str, dated: Date) {
+  if @standing(heir) is :predeceased { fail Refusal.heir_predeceased(heir) }
+  if dated < @died { fail Refusal.before_death(dated) }
+}
+
+fn Estate.parts_of(self, heir: Str) -> Parts { @timely_parts.get(heir) else Parts() }
 
 // Records a notice to creditors, and returns the window that it opens. An estate may have several,
 // such as one that's published and one that's mailed, and each needs a name of its own.
@@ -217,7 +268,7 @@ pub fn Estate.add_notice(edit self, notice: Str, dated: Date, period: Period) ->
 }
 
 // Returns the close of each creditor window, and the deadline of each heir who hasn't died first or
-// disclaimed in time. They're in order of date, and include those that have passed.
+// disclaimed everything in time. They're in order of date, and include those that have passed.
 pub fn Estate.deadlines(self) -> List<Deadline> {
   claim every deadline: Deadline { result.has(deadline) == @is_deadline(deadline) }
   claim every i in 0..result.size {
@@ -240,7 +291,7 @@ pub spec fn Estate.is_deadline(self, deadline: Deadline) -> Bool {
     :creditor_window(notice) =>
       @windows.get(notice) is some(window) and deadline.date == window.closes
     :disclaimer(heir) => @family.has(heir)
-      and @known_standing(heir) is :eligible | :disclaimed_late(_)
+      and @known_standing(heir) is :eligible | :disclaimed_late(_) | :partly_disclaimed(_)
       and deadline.date == @disclaimer_deadline
   }
 }
@@ -253,7 +304,7 @@ pub fn Estate.standing(self, heir: Str) -> Standing fails Refusal {
 }
 
 // Returns who takes what as things stand, in the order that the heirs were entered. Heirs who take
-// nothing are left out.
+// nothing are left out, and anything that's unclaimed comes last.
 pub fn Estate.shares(self) -> List<Share> {
   claim @rule().are_right_shares(result)
   claim division.is_whole_estate(result)
@@ -295,6 +346,7 @@ spec fn Estate.rule(self) -> Succession {
   standings = range_list(0, @family.size()).map(heir => @known_standing(@family.name_at(heir)))
   interests = standings.map(standing => match standing {
     :eligible | :disclaimed_late(_) => Interest.intact
+    :partly_disclaimed(total) => Interest.partly_disclaimed(total)
     :predeceased | :disclaimed(_) => Interest.passed_over
   })
 
@@ -302,7 +354,8 @@ spec fn Estate.rule(self) -> Succession {
 }
 
 fn Estate.interest(self, heir: Str) -> Interest {
-  if @is_passed_over(heir) { :passed_over } else { :intact }
+  if @is_passed_over(heir) { return :passed_over }
+  if @timely_parts.get(heir) is some(theirs) { :partly_disclaimed(theirs.total) } else { :intact }
 }
 
 fn Estate.timing(self, dated: Date) -> Timing {
@@ -311,11 +364,10 @@ fn Estate.timing(self, dated: Date) -> Timing {
 
 fn Estate.known_standing(self, heir: Str) -> Standing {
   if @predeceased.has(heir) { return :predeceased }
-  dated = @disclaimers.get(heir) else return :eligible
-  match @timing(dated) {
-    :timely => :disclaimed(dated)
-    :late => :disclaimed_late(dated)
-  }
+  earliest = @disclaimers.get(heir)
+  if earliest is some(dated) and @timing(dated) is :timely { return :disclaimed(dated) }
+  if @timely_parts.get(heir) is some(theirs) { return :partly_disclaimed(theirs.total) }
+  if earliest is some(dated) { :disclaimed_late(dated) } else { :eligible }
 }
 
 fn Estate.is_passed_over(self, heir: Str) -> Bool {

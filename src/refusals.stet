@@ -14,8 +14,10 @@ pub type Refusal =
   | duplicate_handler(Text)
   | no_reminder_days(Text)
   | could_never_take(Text)
+  | bad_fraction(Fraction)
   | duplicate_part(Date)
   | too_little_left(Fraction)  // This holds what's left.
+  | too_many_partly_disclaimed
 
 pub Refusal is Shown {
   fn text(self) -> Text {
@@ -32,8 +34,10 @@ pub Refusal is Shown {
       :no_reminder_days(name) => "the handler {name} has no days to run on"
       :could_never_take(name) =>
         "{name} has no parents and is named in no gift, and so could never take"
+      :bad_fraction(fraction) => "a part has to be above 0 and at most 1, and {fraction} isn't"
       :duplicate_part(date) => "this heir already has a part dated {date}"
       :too_little_left(left) => "this heir has only {left} left to disclaim"
+      :too_many_partly_disclaimed => "no more than ten heirs can be partly disclaimed"
     }
   }
 }

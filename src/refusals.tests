@@ -7,4 +7,6 @@ test message {
   :before_death(Date { year: 2026, month: 5, day: 30 }) => "2026-05-30 is before the date of death"
   :duplicate_part(Date { year: 2026, month: 12, day: 1 }) => "this heir already has a part dated 2026-12-01"
   :too_little_left(Fraction(1, 2))                      => "this heir has only 1/2 left to disclaim"
+  :bad_fraction(Fraction(3, 2))                         => "a part has to be above 0 and at most 1, and 3/2 isn't"
+  :too_many_partly_disclaimed                           => "no more than ten heirs can be partly disclaimed"
 }
