@@ -1,8 +1,10 @@
 // Compares the package with a slow model that follows the spec's words, on small tangled families.
 
-import disclaimers { Deadline, Estate, Fraction, Gift, Heir, Share, Standing }
+import big { Nat }
+import disclaimers { Deadline, Estate, Fraction, Gift, Heir, Refusal, Share, Standing, Taker }
 import random
 import time { Date }
+import /src/fractions
 
 const names: List<Text> = ["A", "B", "C", "D", "E", "F", "G", "H", "I", "J"]
 const death = Date { year: 2026, month: 12, day: 31 }
@@ -13,6 +15,7 @@ const last_day = Date { year: 2027, month: 9, day: 30 }
 const unit = 60 * 2520 * 840 * 420 * 60 * 60 * 12 * 6 * 2
 
 data ModelGift { weight: Int, takers: List<Text> }
+data Part { heir: Text, sixths: Size, dated: Date }
 
 // Keeps every entry as it was made, and works everything else out when it's asked.
 data Model {
@@ -20,18 +23,48 @@ data Model {
   gifts: List<ModelGift> = [],
   dead: List<Text> = [],
   disclaimers: List<(Text, Date)> = [],
+  parts: List<Part> = [],
   windows: List<Deadline> = [],
 }
 
+fn Model.timely_parts(self, heir: Str) -> List<Part> {
+  @parts.filter(part => part.heir == heir and part.dated <= last_day)
+}
+
+fn Model.sixths_disclaimed(self, heir: Str) -> Int { @timely_parts(heir).sum(part => part.sixths) }
+
 fn Model.standing(self, heir: Str) -> Standing {
   if @dead.has(heir) { return :predeceased }
-  dates = @disclaimers.filter(((name, _)) => name == heir).map(((_, dated)) => dated)
-  earliest = dates.min() else return :eligible
-  if earliest <= last_day { :disclaimed(earliest) } else { :disclaimed_late(earliest) }
+  wholes = @disclaimers.filter(((name, _)) => name == heir).map(((_, dated)) => dated)
+  sixths = @sixths_disclaimed(heir)
+  var complete = wholes.filter(dated => dated <= last_day)
+  if sixths == 6 and @timely_parts(heir).map(part => part.dated).max() is some(latest) {
+    complete.push(latest)
+  }
+
+  if complete.min() is some(earliest) { return :disclaimed(earliest) }
+  if sixths > 0 { return :partly_disclaimed(Fraction(u64(sixths), 6)) }
+  late = wholes + @parts.filter(part => part.heir == heir).map(part => part.dated)
+  :disclaimed_late(late.min() else return :eligible)
+}
+
+// These families are too small to reach the limit of ten.
+fn Model.refusal(self, part: Part) -> Refusal? {
+  if @dead.has(part.heir) { return :heir_predeceased(part.heir) }
+  if not 0 < part.sixths <= 6 { return :bad_fraction(Fraction(u64(part.sixths), 6)) }
+  if part.sixths == 6 or part.dated > last_day { return none }
+  if @parts.any(other => other.heir == part.heir and other.dated == part.dated) {
+    return :duplicate_part(part.dated)
+  }
+
+  left = 6 - @sixths_disclaimed(part.heir)
+  if part.sixths > left { :too_little_left(Fraction(u64(left), 6)) } else { none }
 }
 
 fn Model.is_out(self, heir: Str) -> Bool {
-  @dead.has(heir) or @disclaimers.any(((name, dated)) => name == heir and dated <= last_day)
+  @dead.has(heir)
+    or @disclaimers.any(((name, dated)) => name == heir and dated <= last_day)
+    or @sixths_disclaimed(heir) == 6
 }
 
 fn Model.deadlines(self) -> List<Deadline> {
@@ -69,7 +102,7 @@ fn Model.received(self, heir: Str, amount: Int, people: [Text]) -> Int {
   })
 }
 
-fn Model.shares(self) -> List<Share> {
+fn Model.shares_ignoring_parts(self) -> List<Share> {
   whole = @gifts.filter(gift => @has_survivor(gift.takers)).sum(gift => gift.weight * unit)
   if whole == 0 {
     return [Share { taker: :unclaimed, fraction: Fraction(1, 1) }]
@@ -83,6 +116,34 @@ fn Model.shares(self) -> List<Share> {
   }
 
   shares
+}
+
+// Tries every choice of which partly disclaimed heirs died first, each with its own weight.
+fn Model.shares(self) -> List<Share> {
+  partly = names.filter(name => @standing(name) is :partly_disclaimed(_))
+  out = names.filter(name => @is_out(name))
+  var totals = Map<Taker, Fraction>()
+  for choice in 0..(1 << partly.size) {
+    var supposed = Model { heirs: @heirs, gifts: @gifts, dead: out }, weight = 1
+    for i, name in partly {
+      has_died = (choice >> i) % 2 == 1
+      if has_died { supposed.dead.push(name) }
+      weight *= if has_died { @sixths_disclaimed(name) } else { 6 - @sixths_disclaimed(name) }
+    }
+
+    for share in supposed.shares_ignoring_parts() {
+      amount = fractions.reduced(
+        share.fraction.numerator.mul(Nat.from_u64(u64(weight))),
+        share.fraction.denominator.mul(Nat.from_u64(6).pow(partly.size)),
+      )
+
+      edit total = totals.get_or_insert(share.taker, Fraction(0, 1))
+      total = total.plus(amount)
+    }
+  }
+
+  takers = names.map(name => Taker.heir(name)) + [Taker.unclaimed]
+  takers.filter_map(taker => totals.get(taker).map(fraction => Share { taker, fraction }))
 }
 
 // Returns the next person, who is a child of about one in `rarity` of those before.
@@ -128,13 +189,15 @@ test "the shares, standings and deadlines agree with the model after every entry
     model.gifts.push(ModelGift { weight: 1 + rng.below(7), takers: [name] })
   }
 
+  // Some estates have no parts, some have a few, and some have little else.
+  kinds = 6 + [0, 3, 20][rng.below(3)]
   var estate = model.estate()
   expect estate.shares() == model.shares()
 
   for step in 0..40 {
     var before = estate.shares()
     heir = names[rng.below(model.heirs.size)]
-    match rng.below(6) {
+    match rng.below(kinds) {
       0 => {
         estate.record_predeceased(heir)
         model.dead.push(heir)
@@ -159,13 +222,29 @@ test "the shares, standings and deadlines agree with the model after every entry
           before.clear()  // Anyone may lose to an heir who is found later.
         }
       }
-      else => {
+      5 => {
         days = 270 + rng.below(7)
         _ = estate.add_notice("{step}", death, :days(days))
         model.windows.push(Deadline {
           subject: :creditor_window("{step}"),
           date: days_after(death, days),
         })
+      }
+      else => {
+        part = Part { heir, sixths: rng.below(8), dated: days_after(last_day, rng.below(7) - 4) }
+        fraction = Fraction(u64(part.sixths), 6)
+        if model.refusal(part) is some(reason) {
+          expect estate.disclaim_part(heir, fraction, part.dated) fails refusal
+            and refusal == reason
+        } else {
+          expect estate.disclaim_part(heir, fraction, part.dated)
+            == if part.dated <= last_day { :timely } else { :late }
+          if part.sixths == 6 {
+            model.disclaimers.push((heir, part.dated))
+          } else {
+            model.parts.push(part)
+          }
+        }
       }
     }
 
