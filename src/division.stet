@@ -3,6 +3,7 @@
 
 part proofs/division
 
+import big { Nat }
 import ./family { Family }
 import ./fractions { Fraction }
 import ./gifts { CheckedGift }
@@ -77,9 +78,9 @@ fn plain_holdings(family: Family, gifts: [CheckedGift], is_passed_over: [Bool]) 
   claim every heir in 0..family.size() { result.amount(heir).equals(facts.share(heir)) }
 
   is_open = open_lines(family, is_passed_over, proof_only(facts))
-  weights = first_weights(gifts, is_open, proof_only(facts))
-  var held = Holdings(weights)
-  proof starts_right(facts, weights, held)
+  common = common_denominator(gifts, is_open)
+  var held = Holdings(first_weights(gifts, is_open, common, proof_only(facts)))
+  proof starts_right(facts, held, common.value())
   if held.whole.is_zero() { return held }
 
   // Parents come first, so all that's coming to a person has arrived by their turn.
@@ -152,34 +153,58 @@ fn open_children(
   children
 }
 
-// Returns what the gifts give to each open line. A gift with no open line lapses, and the weights
-// then add up to less than 1.
-fn first_weights(gifts: [CheckedGift], is_open: [Bool], facts: ProofOnly<Facts>) -> List<Fraction> {
-  proved require every person, open in is_open { open == facts.is_open(person) }
-  claim result.size == is_open.size
-  claim every heir, weight in result { ratios.of(weight).equals(facts.given(heir, gifts)) }
+// Returns a denominator that suits every gift once it's split among its open lines. Adding over it
+// takes no reducing, which matters when an estate is divided a thousand times.
+fn common_denominator(gifts: [CheckedGift], is_open: [Bool]) -> Nat {
+  claim result.value() > 0
 
-  var weights = List.filled(is_open.size, Fraction(0, 1))
+  var common = Nat.from_u64(1)
+  for gift in gifts {
+    lines = gift.takers.count(taker => is_open[taker])
+    if lines == 0 { continue }
+    common = common.mul(fractions.missing_factor(common, gift.share.split(u64(lines)).denominator))
+  }
+
+  common
+}
+
+// Returns what the gifts give to each open line, as numerators over `common`. A gift with no open
+// line lapses, and the weights then add up to less than 1.
+fn first_weights(
+  gifts: [CheckedGift],
+  is_open: [Bool],
+  common: Nat,
+  facts: ProofOnly<Facts>,
+) -> List<Nat> {
+  proved require every person, open in is_open { open == facts.is_open(person) }
+  proved require common.value() > 0
+  claim result.size == is_open.size
+  claim every heir, weight in result {
+    ratios.ratio(weight.value(), common.value()).equals(facts.given(heir, gifts))
+  }
+
+  var weights = List.filled(is_open.size, Nat.zero())
   for index, gift in gifts {
     invariant every heir, weight in weights {
-      ratios.of(weight).equals(facts.given(heir, gifts[..index]))
+      ratios.ratio(weight.value(), common.value()).equals(facts.given(heir, gifts[..index]))
     }
 
     takers = gift.takers.filter(taker => is_open[taker])
     prove takers == gift.takers.filter(taker => facts.is_open(taker))
+    if takers.is_empty() { continue }
+    portion = fractions.numerator_over(gift.share.split(u64(takers.size)), common)
     for done, taker in takers {
       invariant every heir, weight in weights {
         counted = if takers[..done].has(heir) { index + 1 } else { index }
-        ratios.of(weight).equals(facts.given(heir, gifts[..counted]))
+        ratios.ratio(weight.value(), common.value()).equals(facts.given(heir, gifts[..counted]))
       }
 
-      spec had = ratios.of(weights[taker])
-      portion = gift.share.split(u64(takers.size))
-      weights[taker] = weights[taker].plus(portion)
+      spec had = ratios.ratio(weights[taker].value(), common.value())
+      weights[taker] = weights[taker].add(portion)
       proof ratios.add_to_equals(
-        ratios.of(weights[taker]),
+        ratios.ratio(weights[taker].value(), common.value()),
         had,
-        ratios.of(portion),
+        ratios.ratio(portion.value(), common.value()),
         facts.given(taker, gifts[..index]),
         ratios.of(gift.share).split(takers.size),
       )

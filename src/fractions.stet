@@ -58,6 +58,13 @@ pub fn reduced(part: Nat, whole: Nat) -> Fraction {
   Fraction { numerator: divided(part, common), denominator: divided(whole, common) }
 }
 
+// Returns the fraction's numerator when it's written over `common`, a multiple of its denominator.
+pub fn numerator_over(fraction: Fraction, common: Nat) -> Nat {
+  claim fraction.is_ratio(result.value(), common.value())
+
+  fraction.numerator.mul(divided(common, fraction.denominator))
+}
+
 // Divides by a number that's known to leave no remainder.
 pub fn divided(dividend: Nat, divisor: Nat) -> Nat {
   claim divisor.value() > 0 and result.value() * divisor.value() == dividend.value()

@@ -22,3 +22,5 @@ test "only the missing part of a divisor is needed" {
   expect missing_factor(Nat.from_u64(10), Nat.from_u64(4)) == Nat.from_u64(2)
   expect missing_factor(Nat.from_u64(12), Nat.from_u64(4)) == Nat.from_u64(1)
 }
+
+expect numerator_over(Fraction(3, 4), Nat.from_u64(12)) == Nat.from_u64(9)

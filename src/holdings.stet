@@ -19,27 +19,13 @@ pub spec fn Holdings.amount(self, holder: Int) -> Ratio {
   ratio(@parts.get(holder)?.value() else 0, @whole.value())
 }
 
-// Shares out the whole in proportion to the weights, which needn't add up to 1.
-pub fn Holdings.new(weights: [Fraction]) -> Holdings {
-  spec exact = weights.map(weight => ratios.of(weight))
+// Shares out the whole in proportion to the weights.
+pub fn Holdings.new(take weights: List<Nat>) -> Holdings {
+  claim result.parts == old weights
 
-  claim result.parts.size == weights.size
-  claim result.whole.is_zero() == ratios.sum(exact).is_zero()
-  claim every holder, weight in exact {
-    result.amount(holder).equals(weight.out_of(ratios.sum(exact)))
-  }
-
-  var common = Nat.from_u64(1)
-  for weight in weights {
-    common = common.mul(fractions.missing_factor(common, weight.denominator))
-  }
-
-  parts = weights.map(weight => weight.numerator.mul(fractions.divided(common, weight.denominator)))
   var whole = Nat.zero()
-  for part in parts { whole = whole.add(part) }
-
-  proof in_proportion(exact, parts, common.value())
-  Holdings { parts, whole }
+  for weight in weights { whole = whole.add(weight) }
+  Holdings { parts: weights, whole }
 }
 
 // Moves all that `giver` holds to the takers, in equal amounts.

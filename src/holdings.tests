@@ -2,13 +2,15 @@ fn Holdings.text(self) -> Text {
   @parts.map(part => "{fractions.reduced(part, @whole)}").join(" ")
 }
 
-test "weights that fall short of 1 are scaled up in proportion" {
-  holdings = Holdings([Fraction(1, 4), Fraction(0, 1), Fraction(1, 6)])
+fn weighted(weights: [u64]) -> Holdings { Holdings(weights.map(weight => Nat.from_u64(weight))) }
+
+test "weights are shared out in proportion" {
+  holdings = weighted([3, 0, 2])
   expect holdings.text() == "3/5 0 2/5"
 }
 
 test "an amount is split equally, and added to what the takers hold" {
-  var holdings = Holdings([Fraction(1, 2), Fraction(1, 2), Fraction(0, 1), Fraction(0, 1)])
+  var holdings = weighted([1, 1, 0, 0])
   holdings.pass_on(0, [1, 2, 3])
   expect holdings.text() == "0 2/3 1/6 1/6"
 
@@ -17,8 +19,8 @@ test "an amount is split equally, and added to what the takers hold" {
 }
 
 test "a blend takes its fraction from one division, and the rest from the other" {
-  halves = Holdings([Fraction(1, 2), Fraction(1, 2), Fraction(0, 1)])
-  thirds = Holdings([Fraction(0, 1), Fraction(1, 3), Fraction(2, 3)])
+  halves = weighted([1, 1, 0])
+  thirds = weighted([0, 1, 2])
   expect halves.blend(thirds, Fraction(1, 4)).text() == "3/8 11/24 1/6"
   expect halves.blend(thirds, Fraction(0, 1)).text() == halves.text()
   expect halves.blend(thirds, Fraction(1, 1)).text() == thirds.text()

@@ -77,19 +77,3 @@ pub proof fn add_to_equals(total: Ratio, a: Ratio, b: Ratio, same_a: Ratio, same
 pub proof fn split_of_equals(a: Ratio, same_a: Ratio, count: Int) {
   claim if a.equals(same_a) { a.split(count).equals(same_a.split(count)) }
 }
-
-pub proof fn out_of_equals(a: Ratio, b: Ratio, same_a: Ratio, same_b: Ratio) {
-  claim if a.equals(same_a) and b.equals(same_b) { a.out_of(b).equals(same_a.out_of(same_b)) }
-}
-
-pub proof fn sum_of_equals(amounts: [Ratio], same: [Ratio]) {
-  require amounts.size == same.size
-  require every i, amount in amounts { amount.equals(same[i]) }
-  claim sum(amounts).equals(sum(same))
-
-  if amounts.size > 0 {
-    last = amounts.size - 1
-    sum_of_equals(amounts[..last], same[..last])
-    plus_of_equals(sum(amounts[..last]), amounts[last], sum(same[..last]), same[last])
-  }
-}

@@ -44,23 +44,17 @@ spec fn lists(shares: [Share], held: Holdings, names: [Text], people: Int) -> Bo
   }
 }
 
-proof fn starts_right(facts: Facts, weights: [Fraction], held: Holdings) {
-  spec exact = weights.map(weight => ratios.of(weight))
+proof fn starts_right(facts: Facts, held: Holdings, common: Int) {
+  require held.parts.size == facts.family.size() and common > 0
+  require every heir, weight in held.parts {
+    ratios.ratio(weight.value(), common).equals(facts.given(heir, facts.gifts))
+  }
 
-  require weights.size == facts.family.size()
-  require every heir, weight in exact { weight.equals(facts.given(heir, facts.gifts)) }
-  require every heir, weight in exact { held.amount(heir).equals(weight.out_of(ratios.sum(exact))) }
-
-  claim ratios.sum(exact).is_zero() == facts.total_given().is_zero()
+  claim held.whole.is_zero() == facts.total_given().is_zero()
   claim has_reached(facts, held, 0)
 
-  total = ratios.sum(exact)
-  ratios.sum_of_equals(exact, facts.everyone().map(heir => facts.given(heir, facts.gifts)))
-  prove every heir in 0..weights.size {
-    held.amount(heir).equals(facts.received_from(heir, 0))
-  } by {
-    ratios.out_of_equals(exact[heir], total, facts.given(heir, facts.gifts), facts.total_given())
-  }
+  given = facts.everyone().map(heir => facts.given(heir, facts.gifts))
+  holdings.in_proportion(given, held.parts, common)
 }
 
 proof fn passes_on(facts: Facts, before: Holdings, after: Holdings, parent: Int) {

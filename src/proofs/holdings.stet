@@ -17,7 +17,7 @@ proof fn sum_of_parts(weights: [Ratio], parts: [Nat], common: Int) {
 }
 
 // Weights over a common denominator are in the same proportions as their numerators.
-proof fn in_proportion(weights: [Ratio], parts: [Nat], common: Int) {
+pub proof fn in_proportion(weights: [Ratio], parts: [Nat], common: Int) {
   require common > 0 and weights.size == parts.size
   require every i, weight in weights { weight.equals(ratio(parts[i].value(), common)) }
   claim (total(parts) == 0) == ratios.sum(weights).is_zero()
