@@ -70,8 +70,58 @@ fn check_tiny_shares() {
   if shares[999].fraction.denominator.bit_length() != 1_000 { panic("the last share is wrong") }
 }
 
+// The first ten of 100 heirs are partly disclaimed, and the 100 gifts are all of different sizes.
+fn check_ten_parts(heirs: [Heir], takers_of: fn(Int) -> List<Text>) {
+  cents = List.filled_by(100, gift => u64(1_000_003 + 7_919 * gift * gift * gift))
+  total = cents.sum()
+  will = List.filled_by(100, i => Gift { share: Fraction(cents[i], total), takers: takers_of(i) })
+  var estate = Estate("Large", time.date(Clock.now()), heirs, will)
+  for heir in 0..10 {
+    _ = estate.disclaim_part("{heir}", Fraction(1, u64(heir) + 2), estate.died)
+  }
+
+  started = Clock.monotonic()
+  shares = estate.shares()
+  if Clock.monotonic() - started >= 2s { panic("the shares took two seconds") }
+  if shares.size != 100 { panic("some heirs have no share") }
+
+  var sum = Fraction(0, 1)
+  for share in shares { sum = sum.plus(share.fraction) }
+  if sum != Fraction(1, 1) { panic("the shares don't add up") }
+}
+
+fn check_partial_disclaimers() {
+  names = List.filled_by(100, heir => "{heir}")
+  strangers = names.map(name => Heir { name })
+
+  // Each choice of gifts that lapse brings a new denominator, so these shares have thousands of
+  // digits.
+  check_ten_parts(strangers, gift => [names[gift]])
+  check_ten_parts(strangers, gift => copy names[..=gift])
+  tangled = List.filled_by(100, heir => Heir { name: names[heir], parents: names[..heir] })
+  check_ten_parts(tangled, gift => [names[gift]])
+}
+
+// 45,000 children each disclaim in two halves, so that no more than one is ever partly disclaimed.
+fn check_many_parts() {
+  children = List.filled_by(45_000, child => Heir { name: "{child}", parents: ["root"] })
+  var estate = estate_of([Heir { name: "root" }] + children)
+  estate.record_predeceased("root")
+  for child in children[1..] {
+    for dated in [estate.died, estate.disclaimer_deadline] {
+      _ = estate.disclaim_part(child.name, Fraction(1, 2), dated)
+    }
+  }
+
+  if estate.shares().map(share => "{share.taker} {share.fraction}") != ["0 1"] {
+    panic("the child who is left doesn't take everything")
+  }
+}
+
 fn main() {
   check_wide_family()
   check_deep_family()
   check_tiny_shares()
+  check_partial_disclaimers()
+  check_many_parts()
 }
