@@ -50,6 +50,8 @@ fn blended_holdings(family: Family, gifts: [CheckedGift], interests: [Interest])
   require interests.size == family.size()
   spec rule = Succession { family, gifts, interests }
 
+  decreases interests.count(interest => interest is :partly_disclaimed(_))
+  claim terminates
   claim result.parts.size == family.size() + 1 and not result.whole.is_zero()
   claim every taker in 0..=family.size() { result.amount(taker).equals(rule.share(taker)) }
 
@@ -57,10 +59,14 @@ fn blended_holdings(family: Family, gifts: [CheckedGift], interests: [Interest])
       and interests[heir] is :partly_disclaimed(fraction) {
     var supposed = copy interests
     supposed[heir] = :intact
+
+    // allow(deep-input): an estate has at most ten heirs who are partly disclaimed.
     if_kept = blended_holdings(family, gifts, supposed)
     supposed[heir] = :passed_over
     if_dead = blended_holdings(family, gifts, supposed)
-    return if_kept.blend(if_dead, fraction)
+    blended = if_kept.blend(if_dead, fraction)
+    proof blends_right(rule, heir, fraction, if_kept, if_dead, blended)
+    return blended
   }
 
   var held = plain_holdings(family, gifts, interests.map(interest => interest is :passed_over))
@@ -81,7 +87,13 @@ fn plain_holdings(family: Family, gifts: [CheckedGift], is_passed_over: [Bool]) 
   common = common_denominator(gifts, is_open)
   var held = Holdings(first_weights(gifts, is_open, common, proof_only(facts)))
   proof starts_right(facts, held, common.value())
-  if held.whole.is_zero() { return held }
+  if held.whole.is_zero() {
+    prove every heir in 0..family.size() { facts.received(heir).is_zero() } by {
+      succession.nothing_to_receive(facts, heir, heir)
+    }
+
+    return held
+  }
 
   // Parents come first, so all that's coming to a person has arrived by their turn.
   for position in 0..family.size() {
@@ -192,23 +204,24 @@ fn first_weights(
     takers = gift.takers.filter(taker => is_open[taker])
     prove takers == gift.takers.filter(taker => facts.is_open(taker))
     if takers.is_empty() { continue }
-    portion = fractions.numerator_over(gift.share.split(u64(takers.size)), common)
+    exact = gift.share.split(u64(takers.size))
+    portion = fractions.numerator_over(exact, common)
+    proof ratios.equals_is_transitive(
+      ratios.ratio(portion.value(), common.value()),
+      ratios.of(exact),
+      ratios.of(gift.share).split(takers.size),
+    )
+    spec before = weights
     for done, taker in takers {
       invariant every heir, weight in weights {
-        counted = if takers[..done].has(heir) { index + 1 } else { index }
-        ratios.ratio(weight.value(), common.value()).equals(facts.given(heir, gifts[..counted]))
+        weight.value()
+          == before[heir].value() + if takers[..done].has(heir) { portion.value() } else { 0 }
       }
 
-      spec had = ratios.ratio(weights[taker].value(), common.value())
       weights[taker] = weights[taker].add(portion)
-      proof ratios.add_to_equals(
-        ratios.ratio(weights[taker].value(), common.value()),
-        had,
-        ratios.ratio(portion.value(), common.value()),
-        facts.given(taker, gifts[..index]),
-        ratios.of(gift.share).split(takers.size),
-      )
     }
+
+    proof gives_right(facts, gifts[..index + 1], portion.value(), common.value(), before, weights)
   }
 
   weights

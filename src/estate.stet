@@ -7,6 +7,7 @@ import ./family { Family, Heir }
 import ./fractions { Fraction }
 import ./gifts { CheckedGift, Gift }
 import ./parts { Parts }
+import ./ratios
 import ./refusals { Refusal }
 import ./succession { Succession }
 
@@ -43,6 +44,19 @@ pub type Estate {
   claim deadlines.is_months_after(@disclaimer_deadline, @died, 9)
   // Nothing is on record about a stranger, so an heir who is found later starts out eligible.
   claim every name: Text { @family.has(name) or @known_standing(name) == :eligible }
+  // Parts are only kept if they're timely, and once they total 1 the heir is passed over.
+  claim every heir: Text {
+    if @timely_parts.get(heir) is some(theirs) {
+      not theirs.total.numerator.is_zero()
+        and (ratios.of(theirs.total).is_below_one() or @is_passed_over(heir))
+        and every dated in theirs.dates { dated <= @disclaimer_deadline }
+    }
+  }
+  // No more than ten heirs are ever partly disclaimed.
+  claim @partly_disclaimed.size <= 10
+  claim every heir: Text {
+    @partly_disclaimed.has(heir) == (@known_standing(heir) is :partly_disclaimed(_))
+  }
   // A gift's takers are positions in the family, and each always stands for the same person.
   claim every gift in @gifts {
     every taker in gift.takers { taker < @family.size() }
@@ -61,6 +75,7 @@ pub type Estate {
     @name == old @name and @died == old @died and identical(@gifts, old @gifts)
   }
   claim every method except [add_heir] { identical(@family, old @family) }
+  claim every method except [disclaim_part] { identical(@timely_parts, old @timely_parts) }
   claim every method except [add_notice] { identical(@windows, old @windows) }
   claim every method except [record_predeceased, disclaim, disclaim_part] {
     every heir: Text { @known_standing(heir) == (old self).known_standing(heir) }
@@ -86,7 +101,10 @@ pub fn Estate.new(take name: Text, died: Date, heirs: [Heir], will: [Gift]) -> E
       })
 
   claim if succeeds {
-    result.name == old name and result.died == died and result.windows.is_empty()
+    result.name == old name
+      and result.died == died
+      and result.windows.is_empty()
+      and result.timely_parts.is_empty()
   }
 
   claim if succeeds {
@@ -193,10 +211,11 @@ pub fn Estate.disclaim(edit self, heir: Str, dated: Date) -> Timing fails Refusa
   }
 
   @check_may_disclaim(heir, dated)
+  timing = @timing(dated)
   edit earliest = @disclaimers.get_or_insert(heir, dated)
   if dated < earliest { earliest = dated }
-  if @timing(dated) is :timely { @partly_disclaimed.swap_remove(heir) }
-  @timing(dated)
+  if timing is :timely { @partly_disclaimed.swap_remove(heir) }
+  timing
 }
 
 // The standing that a whole disclaimer would give. The earliest counts, whether it's timely or
@@ -216,6 +235,55 @@ spec fn Estate.standing_after(self, heir: Str, dated: Date) -> Standing {
 // it was in time. The fraction is of their entire interest, so their timely parts add up.
 pub fn Estate.disclaim_part(edit self, heir: Str, fraction: Fraction, dated: Date) -> Timing
     fails Refusal {
+  spec was = (old self).known_standing(heir)
+  spec had = (old self).parts_of(heir)
+  spec given = ratios.of(fraction)
+  spec total = ratios.of(had.total).plus(given)
+  spec is_timely_part = dated <= (old @disclaimer_deadline) and given.is_below_one()
+
+  claim fails
+    == (not @family.has(heir)
+      or was is :predeceased
+      or dated < @died
+      or given.is_zero()
+      or given.is_above_one()
+      or is_timely_part
+        and (had.dates.has(dated)
+          or total.is_above_one()
+          or total.is_below_one()
+            and was is :eligible | :disclaimed_late(_)
+            and (old @partly_disclaimed).size >= 10))
+  claim if fails { identical(self, old self) }
+  claim if succeeds { (result == :timely) == (dated <= @disclaimer_deadline) }
+
+  // A late part, or a fraction of 1, does just what a whole disclaimer would.
+  claim if succeeds and not is_timely_part {
+    @known_standing(heir) == (old self).standing_after(heir, dated)
+      and identical(@timely_parts, old @timely_parts)
+  }
+
+  // Timely parts add up, and at 1 they count as a whole disclaimer on the latest one's date.
+  claim if succeeds and is_timely_part {
+    now = @parts_of(heir)
+    ratios.of(now.total).equals(total) and now.dates == had.dates + [dated]
+  }
+
+  claim if succeeds and is_timely_part and total.is_below_one() {
+    @known_standing(heir)
+      == if was is :disclaimed(_) { was } else { :partly_disclaimed(@parts_of(heir).total) }
+  }
+
+  claim if succeeds and is_timely_part and not total.is_below_one() {
+    @parts_of(heir).dates.max() is some(latest)
+      and @known_standing(heir) == (old self).standing_after(heir, latest)
+  }
+
+  claim every other: Text {
+    other == heir
+      or @known_standing(other) == (old self).known_standing(other)
+        and @timely_parts.get(other) == (old @timely_parts).get(other)
+  }
+
   @check_may_disclaim(heir, dated)
   if fraction.numerator.is_zero() or fractions.compare_to_one(fraction) > 0 {
     fail Refusal.bad_fraction(fraction)

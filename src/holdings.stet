@@ -108,9 +108,29 @@ pub fn Holdings.blend(self, other: Holdings, fraction: Fraction) -> Holdings {
   own_factor = fractions.missing_factor(@whole, other.whole)
   common = @whole.mul(own_factor)
   other_factor = fractions.divided(common, other.whole)
-  own = scaled(@parts, own_factor.mul(fractions.rest(fraction).numerator))
+  kept = fractions.rest(fraction).numerator
+  own = scaled(@parts, own_factor.mul(kept))
   others = scaled(other.parts, other_factor.mul(fraction.numerator))
-  Holdings { parts: added(own, others), whole: common.mul(fraction.denominator) }
+  blended = Holdings { parts: added(own, others), whole: common.mul(fraction.denominator) }
+  prove every holder in 0..@parts.size {
+    blended.amount(holder).equals(@amount(holder).blend(other.amount(holder), ratios.of(fraction)))
+  } by {
+    blended_parts(
+      @parts[holder].value(),
+      @whole.value(),
+      own_factor.value(),
+      other.parts[holder].value(),
+      other.whole.value(),
+      other_factor.value(),
+      kept.value(),
+      fraction.numerator.value(),
+      fraction.denominator.value(),
+      blended.parts[holder].value(),
+      blended.whole.value(),
+    )
+  }
+
+  blended
 }
 
 fn Holdings.cut_finer(edit self, factor: Nat) {

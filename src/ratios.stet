@@ -18,6 +18,8 @@ pub spec fn of(fraction: Fraction) -> Ratio {
 
 pub spec fn Ratio.is_zero(self) -> Bool { @numerator == 0 }
 
+pub spec fn Ratio.is_below_one(self) -> Bool { @numerator < @denominator }
+
 pub spec fn Ratio.is_above_one(self) -> Bool { @numerator > @denominator }
 
 pub spec fn Ratio.equals(self, other: Ratio) -> Bool {
@@ -72,6 +74,29 @@ pub proof fn add_to_equals(total: Ratio, a: Ratio, b: Ratio, same_a: Ratio, same
   claim if total.equals(a.plus(b)) and a.equals(same_a) and b.equals(same_b) {
     total.equals(same_a.plus(same_b))
   }
+}
+
+pub proof fn add_numerators(a: Int, b: Int, common: Int, same_a: Ratio, same_b: Ratio) {
+  require common > 0
+  claim if ratio(a, common).equals(same_a) and ratio(b, common).equals(same_b) {
+    ratio(a + b, common).equals(same_a.plus(same_b))
+  }
+
+  add_to_equals(ratio(a + b, common), ratio(a, common), ratio(b, common), same_a, same_b)
+}
+
+// Carries two amounts through a blend.
+pub proof fn blend_of_equals(a: Ratio, b: Ratio, same_a: Ratio, same_b: Ratio, fraction: Ratio) {
+  claim if a.equals(same_a) and b.equals(same_b) {
+    a.blend(b, fraction).equals(same_a.blend(same_b, fraction))
+  }
+
+  plus_of_equals(
+    a.times(fraction.rest()),
+    b.times(fraction),
+    same_a.times(fraction.rest()),
+    same_b.times(fraction),
+  )
 }
 
 pub proof fn split_of_equals(a: Ratio, same_a: Ratio, count: Int) {

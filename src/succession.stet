@@ -37,6 +37,15 @@ pub spec fn Succession.share(self, taker: Int) -> Ratio {
   @facts().share(taker)
 }
 
+// True if everyone has an interest, and each part is above 0 and below 1.
+pub spec fn Succession.is_valid(self) -> Bool {
+  @interests.size == @family.size() and every interest in @interests {
+    if interest is :partly_disclaimed(fraction) {
+      0 < fraction.numerator.value() < fraction.denominator.value()
+    }
+  }
+}
+
 pub spec fn Succession.supposing(self, heir: Int, interest: Interest) -> Succession {
   if not 0 <= heir < @interests.size { return self }
   Succession { ..self, interests: @interests.with_item_at(heir, interest) }

@@ -44,6 +44,38 @@ spec fn lists(shares: [Share], held: Holdings, names: [Text], people: Int) -> Bo
   }
 }
 
+// Adding the last gift's portion to each of its open lines counts that gift.
+proof fn gives_right(
+  facts: Facts,
+  gifts: [CheckedGift],
+  portion: Int,
+  common: Int,
+  before: [Nat],
+  after: [Nat],
+) {
+  require gifts.size > 0 and common > 0 and after.size == before.size
+
+  spec gift = gifts[gifts.size - 1]
+  spec lines = gift.takers.filter(taker => facts.is_open(taker))
+  spec due = ratios.of(gift.share).split(lines.size)
+
+  require ratios.ratio(portion, common).equals(due)
+  require every heir, weight in before {
+    ratios.ratio(weight.value(), common).equals(facts.given(heir, gifts[..gifts.size - 1]))
+      and after[heir].value()
+        == weight.value() + if lines.any(taker => taker == heir) { portion } else { 0 }
+  }
+
+  claim every heir, weight in after {
+    ratios.ratio(weight.value(), common).equals(facts.given(heir, gifts))
+  } by {
+    earlier = facts.given(heir, gifts[..gifts.size - 1])
+    prove facts.given(heir, gifts)
+      == if lines.any(taker => taker == heir) { earlier.plus(due) } else { earlier }
+    ratios.add_numerators(before[heir].value(), portion, common, earlier, due)
+  }
+}
+
 proof fn starts_right(facts: Facts, held: Holdings, common: Int) {
   require held.parts.size == facts.family.size() and common > 0
   require every heir, weight in held.parts {
@@ -104,6 +136,36 @@ proof fn passes_nothing(facts: Facts, held: Holdings, parent: Int) {
     due = facts.received_from(heir, min(heir, parent))
     prove if gain.is_zero() { due.equals(due.plus(gain)) }
     ratios.equals_is_transitive(held.amount(heir), due, due.plus(gain))
+  }
+}
+
+proof fn blends_right(
+  rule: Succession,
+  heir: Int,
+  fraction: Fraction,
+  if_kept: Holdings,
+  if_dead: Holdings,
+  blended: Holdings,
+) {
+  spec kept = rule.supposing(heir, :intact)
+  spec dead = rule.supposing(heir, :passed_over)
+  spec part = ratios.of(fraction)
+
+  require rule.interests.find_where(interest => interest is :partly_disclaimed(_)) == heir
+  require rule.interests.get(heir) == :partly_disclaimed(fraction)
+  require every taker in 0..=rule.family.size() {
+    if_kept.amount(taker).equals(kept.share(taker))
+      and if_dead.amount(taker).equals(dead.share(taker))
+      and blended.amount(taker).equals(if_kept.amount(taker).blend(if_dead.amount(taker), part))
+  }
+
+  claim every taker in 0..=rule.family.size() {
+    blended.amount(taker).equals(rule.share(taker))
+  } by {
+    (a, b) = (if_kept.amount(taker), if_dead.amount(taker))
+    prove rule.share(taker) == kept.share(taker).blend(dead.share(taker), part)
+    ratios.blend_of_equals(a, b, kept.share(taker), dead.share(taker), part)
+    ratios.equals_is_transitive(blended.amount(taker), a.blend(b, part), rule.share(taker))
   }
 }
 

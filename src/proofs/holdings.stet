@@ -37,3 +37,24 @@ proof fn finer_parts(held: Int, given: Int, whole: Int, factor: Int, portion: In
   claim ratio(held * factor + portion, whole * factor)
     .equals(ratio(held, whole).plus(ratio(given, whole).split(count)))
 }
+
+// Two amounts can be blended part by part, once their factors bring them to the same whole.
+proof fn blended_parts(
+  a: Int,
+  a_whole: Int,
+  a_factor: Int,
+  b: Int,
+  b_whole: Int,
+  b_factor: Int,
+  kept: Int,
+  given: Int,
+  out_of: Int,
+  part: Int,
+  whole: Int,
+) {
+  require a_whole > 0 and b_whole > 0 and out_of > 0 and a_factor > 0
+  require b_factor * b_whole == a_whole * a_factor and kept == out_of - given
+  require whole == a_whole * a_factor * out_of
+  require part == a * (a_factor * kept) + b * (b_factor * given)
+  claim ratio(part, whole).equals(ratio(a, a_whole).blend(ratio(b, b_whole), ratio(given, out_of)))
+}

@@ -4,7 +4,7 @@ part of succession
 
 pub proof fn those_in_line_take(rule: Succession, names: [Text], shares: [Share]) {
   require rule.are_right_shares(shares) and names.size == rule.family.size()
-  require rule.interests.size == names.size
+  require rule.is_valid()
   require every heir, name in names { name == rule.family.name_at(heir) }
   require every i in 0..names.size {
     every j in 0..i { names[i] != names[j] }
@@ -14,9 +14,59 @@ pub proof fn those_in_line_take(rule: Succession, names: [Text], shares: [Share]
     shares.any(share => share.taker is :heir(name) and name == names[heir])
       == (rule.facts().is_in_line(heir) and rule.interests[heir] is not :passed_over)
   }
+
+  takers = range_list(0, names.size + 1).filter(taker => not rule.share(taker).is_zero())
+  prove every heir in 0..names.size {
+    (not rule.share(heir).is_zero())
+      == (rule.facts().is_in_line(heir) and rule.interests[heir] is not :passed_over)
+  } by {
+    sign_of_share(rule, heir)
+  }
+
+  prove every heir in 0..names.size { takers.has(heir) == not rule.share(heir).is_zero() }
 }
 
-proof fn nothing_to_receive(facts: Facts, heir: Int, people: Int) {
+proof fn sign_of_share(rule: Succession, heir: Int) {
+  require rule.is_valid() and 0 <= heir < rule.family.size()
+  decreases rule.interests.count(interest => interest is :partly_disclaimed(_))
+  claim rule.share(heir).numerator >= 0
+  claim (rule.share(heir).numerator > 0)
+    == (rule.facts().is_in_line(heir) and rule.interests[heir] is not :passed_over)
+
+  if rule.interests.find_where(interest => interest is :partly_disclaimed(_)) is some(first)
+      and rule.interests[first] is :partly_disclaimed(fraction) {
+    (kept, dead) = (rule.supposing(first, :intact), rule.supposing(first, :passed_over))
+    sign_of_share(kept, heir)
+    sign_of_share(dead, heir)
+    stays_in_line(kept.facts(), rule.facts(), heir)
+    stays_in_line(dead.facts(), rule.facts(), heir)
+    stays_in_line(rule.facts(), dead.facts(), heir)
+    if first == heir { stays_in_line(rule.facts(), kept.facts(), heir) }
+    sign_of_blend(kept.share(heir), dead.share(heir), ratios.of(fraction))
+  } else {
+    sign_of_received(rule.facts(), heir, heir)
+  }
+}
+
+// Passing over more people takes nobody out of line.
+proof fn stays_in_line(fewer: Facts, more: Facts, person: Int) {
+  require identical(fewer.family, more.family) and identical(fewer.gifts, more.gifts)
+  require every earlier in 0..person { not fewer.is_out(earlier) or more.is_out(earlier) }
+  decreases person
+  claim if fewer.is_in_line(person) { more.is_in_line(person) }
+
+  prove every parent in 0..person { not fewer.is_in_line(parent) or more.is_in_line(parent) } by {
+    stays_in_line(fewer, more, parent)
+  }
+}
+
+proof fn sign_of_blend(a: Ratio, b: Ratio, fraction: Ratio) {
+  require a.numerator >= 0 and b.numerator >= 0 and 0 < fraction.numerator < fraction.denominator
+  claim a.blend(b, fraction).numerator >= 0
+  claim a.blend(b, fraction).is_zero() == (a.is_zero() and b.is_zero())
+}
+
+pub proof fn nothing_to_receive(facts: Facts, heir: Int, people: Int) {
   decreases people
   claim if facts.total_given().is_zero() { facts.received_from(heir, people).is_zero() }
 
