@@ -13,6 +13,9 @@ import ./src/fractions
 import ./src/gifts
 import ./src/history
 import ./src/refusals
+import ./src/ratios
+
+pub type Ratio = ratios.Ratio
 
 pub type Count = deadlines.Count
 pub type Period = deadlines.Period

@@ -4,12 +4,26 @@
 import time { Date }
 import ./src/deadlines { Period }
 import ./src/estate { Estate }
+import ./src/fractions { Fraction }
 
 pub fn late_disclaimer_changes_no_share(before: Estate, heir: Str, dated: Date) -> Bool {
   claim if dated > before.disclaimer_deadline { result }
 
   var after = copy before
   _ = after.disclaim(heir, dated) catch _ {}
+  after.shares() == before.shares()
+}
+
+pub fn late_part_changes_no_share(
+  before: Estate,
+  heir: Str,
+  fraction: Fraction,
+  dated: Date,
+) -> Bool {
+  claim if dated > before.disclaimer_deadline { result }
+
+  var after = copy before
+  _ = after.disclaim_part(heir, fraction, dated) catch _ {}
   after.shares() == before.shares()
 }
 
@@ -21,6 +35,21 @@ pub fn timely_disclaimer_is_like_dying_first(before: Estate, heir: Str, dated: D
   _ = disclaimed.disclaim(heir, dated)
   predeceased.record_predeceased(heir) catch _ { return false }
   disclaimed.shares() == predeceased.shares()
+}
+
+// This fails only if the part is refused, and `Estate.disclaim_part` says when that is.
+pub fn last_part_is_like_dying_first(
+  before: Estate,
+  heir: Str,
+  fraction: Fraction,
+  dated: Date,
+) -> Bool {
+  claim if succeeds { result }
+
+  var disclaimed = copy before, predeceased = copy before
+  _ = disclaimed.disclaim_part(heir, fraction, dated)
+  predeceased.record_predeceased(heir) catch _ { return false }
+  disclaimed.standing(heir) is not :disclaimed(_) or disclaimed.shares() == predeceased.shares()
 }
 
 pub fn notice_changes_no_share(before: Estate, notice: Str, dated: Date, period: Period) -> Bool {

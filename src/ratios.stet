@@ -1,6 +1,8 @@
 // Schoolbook arithmetic on fractions, for claims to use. Nothing here runs or is ever reduced, so
 // it shares no steps with the arithmetic that it judges.
 
+part proofs/ratios
+
 import ./fractions { Fraction }
 
 pub spec data Ratio { numerator: Int, denominator: Int } where denominator > 0
@@ -83,20 +85,6 @@ pub proof fn add_numerators(a: Int, b: Int, common: Int, same_a: Ratio, same_b: 
   }
 
   add_to_equals(ratio(a + b, common), ratio(a, common), ratio(b, common), same_a, same_b)
-}
-
-// Carries two amounts through a blend.
-pub proof fn blend_of_equals(a: Ratio, b: Ratio, same_a: Ratio, same_b: Ratio, fraction: Ratio) {
-  claim if a.equals(same_a) and b.equals(same_b) {
-    a.blend(b, fraction).equals(same_a.blend(same_b, fraction))
-  }
-
-  plus_of_equals(
-    a.times(fraction.rest()),
-    b.times(fraction),
-    same_a.times(fraction.rest()),
-    same_b.times(fraction),
-  )
 }
 
 pub proof fn split_of_equals(a: Ratio, same_a: Ratio, count: Int) {

@@ -5,6 +5,7 @@ part proofs/succession
 
 import ./division { Interest, Share }
 import ./family { Family }
+import ./fractions { Fraction }
 import ./gifts { CheckedGift }
 import ./ratios { Ratio }
 

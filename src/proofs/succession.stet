@@ -1,4 +1,5 @@
-// The lemmas that show that exactly those who are next in line take something.
+// The lemmas that show that exactly those who are next in line take something, and that the rule
+// for a part holds for each heir who is partly disclaimed.
 
 part of succession
 
@@ -131,4 +132,75 @@ proof fn sign_of_sum(amounts: [Ratio], at: Int) {
   }
 
   if amounts.size > 0 { sign_of_sum(amounts[..amounts.size - 1], at) }
+}
+
+// `Succession.share` starts with the first heir who is partly disclaimed, but any would do.
+pub proof fn any_part_may_come_first(rule: Succession, heir: Int, fraction: Fraction, taker: Int) {
+  spec if_kept = rule.supposing(heir, :intact)
+  spec if_dead = rule.supposing(heir, :passed_over)
+
+  require 0 <= heir < rule.interests.size and rule.interests[heir] == :partly_disclaimed(fraction)
+  decreases rule.interests.count(interest => interest is :partly_disclaimed(_))
+
+  claim rule.share(taker)
+    .equals(if_kept.share(taker).blend(if_dead.share(taker), ratios.of(fraction)))
+
+  if rule.interests.find_where(interest => interest is :partly_disclaimed(_)) is some(first)
+      and first != heir
+      and rule.interests[first] is :partly_disclaimed(theirs) {
+    (f, g) = (ratios.of(fraction), ratios.of(theirs))
+    (kept, dead) = (rule.supposing(first, :intact), rule.supposing(first, :passed_over))
+    any_part_may_come_first(kept, heir, fraction, taker)
+    any_part_may_come_first(dead, heir, fraction, taker)
+    first_part_stays(rule, first, theirs, heir, :intact, taker)
+    first_part_stays(rule, first, theirs, heir, :passed_over, taker)
+    (a, b) =
+      (kept.supposing(heir, :intact).share(taker), kept.supposing(heir, :passed_over).share(taker))
+    (c, d) =
+      (dead.supposing(heir, :intact).share(taker), dead.supposing(heir, :passed_over).share(taker))
+    prove rule.share(taker) == kept.share(taker).blend(dead.share(taker), g)
+    ratios.blend_of_equals(kept.share(taker), dead.share(taker), a.blend(b, f), c.blend(d, f), g)
+    ratios.blends_commute(a, b, c, d, f, g)
+    ratios.equals_is_transitive(
+      rule.share(taker),
+      a.blend(b, f).blend(c.blend(d, f), g),
+      a.blend(c, g).blend(b.blend(d, g), f),
+    )
+  }
+}
+
+// Supposing something of a later heir leaves the same one to be blended first.
+proof fn first_part_stays(
+  rule: Succession,
+  first: Int,
+  fraction: Fraction,
+  later: Int,
+  interest: Interest,
+  taker: Int,
+) {
+  spec if_kept = rule.supposing(first, :intact).supposing(later, interest)
+  spec if_dead = rule.supposing(first, :passed_over).supposing(later, interest)
+
+  require rule.interests.find_where(each => each is :partly_disclaimed(_)) == first
+  require 0 <= first < later < rule.interests.size
+    and rule.interests[first] == :partly_disclaimed(fraction)
+
+  claim rule.supposing(later, interest).share(taker)
+    == if_kept.share(taker).blend(if_dead.share(taker), ratios.of(fraction))
+
+  supposed = rule.supposing(later, interest)
+  prove supposed.interests.find_where(each => each is :partly_disclaimed(_)) == first
+  prove identical(supposed.supposing(first, :intact), if_kept)
+  prove identical(supposed.supposing(first, :passed_over), if_dead)
+}
+
+pub proof fn passed_over_take_nothing(rule: Succession, heir: Int) {
+  require 0 <= heir < rule.family.size() and rule.interests.get(heir) == :passed_over
+  decreases rule.interests.count(interest => interest is :partly_disclaimed(_))
+  claim rule.share(heir).is_zero()
+
+  if rule.interests.find_where(interest => interest is :partly_disclaimed(_)) is some(first) {
+    passed_over_take_nothing(rule.supposing(first, :intact), heir)
+    passed_over_take_nothing(rule.supposing(first, :passed_over), heir)
+  }
 }
