@@ -169,11 +169,7 @@ fn added(parts: [Nat], others: [Nat]) -> List<Nat> {
   claim every i, part in parts { result[i].value() == part.value() + others[i].value() }
 
   var sums = List<Nat>()
-  for done, part in parts {
-    invariant total(sums) == total(parts[..done]) + total(others[..done])
-
-    sums.push(part.add(others[done]))
-  }
+  for done, part in parts { sums.push(part.add(others[done])) }
 
   sums
 }

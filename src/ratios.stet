@@ -83,8 +83,6 @@ pub proof fn add_numerators(a: Int, b: Int, common: Int, same_a: Ratio, same_b: 
   claim if ratio(a, common).equals(same_a) and ratio(b, common).equals(same_b) {
     ratio(a + b, common).equals(same_a.plus(same_b))
   }
-
-  add_to_equals(ratio(a + b, common), ratio(a, common), ratio(b, common), same_a, same_b)
 }
 
 pub proof fn split_of_equals(a: Ratio, same_a: Ratio, count: Int) {

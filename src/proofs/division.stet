@@ -70,8 +70,6 @@ proof fn gives_right(
     ratios.ratio(weight.value(), common).equals(facts.given(heir, gifts))
   } by {
     earlier = facts.given(heir, gifts[..gifts.size - 1])
-    prove facts.given(heir, gifts)
-      == if lines.any(taker => taker == heir) { earlier.plus(due) } else { earlier }
     ratios.add_numerators(before[heir].value(), portion, common, earlier, due)
   }
 }
@@ -163,9 +161,7 @@ proof fn blends_right(
     blended.amount(taker).equals(rule.share(taker))
   } by {
     (a, b) = (if_kept.amount(taker), if_dead.amount(taker))
-    prove rule.share(taker) == kept.share(taker).blend(dead.share(taker), part)
     ratios.blend_of_equals(a, b, kept.share(taker), dead.share(taker), part)
-    ratios.equals_is_transitive(blended.amount(taker), a.blend(b, part), rule.share(taker))
   }
 }
 
@@ -181,16 +177,6 @@ proof fn lists_right(rule: Succession, held: Holdings, names: [Text], shares: [S
 
   prove every taker in everyone { rule.share(taker).is_zero() == held.amount(taker).is_zero() } by {
     ratios.equals_keep_sign(held.amount(taker), rule.share(taker))
-  }
-
-  takers = everyone.filter(taker => not rule.share(taker).is_zero())
-  prove takers == everyone.filter(holder => not held.amount(holder).is_zero())
-  prove every i, taker in takers { ratios.of(shares[i].fraction).equals(rule.share(taker)) } by {
-    ratios.equals_is_transitive(
-      ratios.of(shares[i].fraction),
-      held.amount(taker),
-      rule.share(taker),
-    )
   }
 }
 

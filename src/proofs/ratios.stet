@@ -40,8 +40,8 @@ proof fn blend_of_blends(a: Ratio, b: Ratio, c: Ratio, d: Ratio, f: Ratio, g: Ra
   claim a.blend(b, f).blend(c.blend(d, f), g).equals(four_way_blend(a, b, c, d, f, g))
 
   (left, right) = (short_blend(a, b, f), short_blend(c, d, f))
-  blend_is_short(a, b, f)
-  blend_is_short(c, d, f)
+
+  // Each blend is put in its short form, and then f's denominator cancels once.
   blend_of_equals(a.blend(b, f), c.blend(d, f), left, right, g)
   blend_is_short(left, right, g)
   equals_is_transitive(
@@ -50,11 +50,6 @@ proof fn blend_of_blends(a: Ratio, b: Ratio, c: Ratio, d: Ratio, f: Ratio, g: Ra
     short_blend(left, right, g),
   )
   cancels(short_blend(left, right, g), four_way_blend(a, b, c, d, f, g), f.denominator)
-  equals_is_transitive(
-    a.blend(b, f).blend(c.blend(d, f), g),
-    short_blend(left, right, g),
-    four_way_blend(a, b, c, d, f, g),
-  )
 }
 
 proof fn cancels(long: Ratio, short: Ratio, factor: Int) {

@@ -158,7 +158,6 @@ pub proof fn any_part_may_come_first(rule: Succession, heir: Int, fraction: Frac
       (kept.supposing(heir, :intact).share(taker), kept.supposing(heir, :passed_over).share(taker))
     (c, d) =
       (dead.supposing(heir, :intact).share(taker), dead.supposing(heir, :passed_over).share(taker))
-    prove rule.share(taker) == kept.share(taker).blend(dead.share(taker), g)
     ratios.blend_of_equals(kept.share(taker), dead.share(taker), a.blend(b, f), c.blend(d, f), g)
     ratios.blends_commute(a, b, c, d, f, g)
     ratios.equals_is_transitive(
