@@ -13,9 +13,6 @@ import ./src/fractions
 import ./src/gifts
 import ./src/history
 import ./src/refusals
-import ./src/ratios
-
-pub type Ratio = ratios.Ratio
 
 pub type Count = deadlines.Count
 pub type Period = deadlines.Period

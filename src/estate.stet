@@ -411,7 +411,7 @@ pub proof fn every_heir_could_take(estate: Estate, heir: Int) {
 }
 
 // What `shares` lists for the taker at this position, or zero if it leaves them out.
-pub spec fn Estate.share_at(self, taker: Int) -> Ratio { @rule().share(taker) }
+spec fn Estate.share_at(self, taker: Int) -> Ratio { @rule().share(taker) }
 
 // Compares three estates that differ only in one heir, who has no timely disclaimer in the first,
 // died first in the second, and is partly disclaimed in the third, by any number of parts.
