@@ -55,22 +55,51 @@ demo/main.stet is a longer example, which `stet build demo/main.stet -o tmp/demo
 | `Estate(name, died, heirs, will)` | Enters an estate. List parents before their children. The gifts, from the will or the intestacy rules, have to add up to 1. An heir who has no parents and is named in no gift could never take, and is refused. |
 | `add_heir(heir)` | Adds a descendant who was found later. They need at least one parent. |
 | `record_predeceased(heir)` | Records that an heir died before the decedent. |
-| `disclaim(heir, dated)` | Records a disclaimer, and returns `:timely` or `:late`. |
+| `disclaim(heir, dated)` | Records a whole disclaimer, and returns `:timely` or `:late`. |
+| `disclaim_part(heir, fraction, dated)` | Records a disclaimer of a fraction of all that would come to the heir, and returns the same. |
 | `add_notice(notice, dated, period)` | Opens a creditor window of `:months(n)` or `:days(n)`. |
 | `shares()` | Returns who takes what now. |
 | `deadlines()` | Lists, by date, each window's close and each undecided heir's deadline. |
-| `standing(heir)` | Says whether an heir is eligible, died first, or disclaimed, and when. |
+| `standing(heir)` | Says whether an heir is eligible, died first, disclaimed and when, or is partly disclaimed and by how much. |
 
 A bad entry fails with a `Refusal`, which prints the reason, and changes nothing.
 
 The share of an heir who died first or disclaimed in time goes to their descendants, per stirpes.
 If none is left, it goes to the nearest other takers: brothers and sisters if it came through a
 parent, then the rest of the same gift, and then the other gifts in proportion. So to keep a share
-among brothers and sisters, name them in one gift, or name their parent. If nobody at all is left,
-the estate is `:unclaimed`. NOTES.md has the finer rules.
+among brothers and sisters, name them in one gift, or name their parent. What nobody at all is left
+to take is `:unclaimed`, and is listed last. NOTES.md has the finer rules.
 
 The package saves nothing. Keep your entries, and build the estate from them again when your program
 starts, or to correct a mistake.
+
+## Disclaiming a part
+Suppose that in the example above, Ann disclaims only a quarter:
+
+```stet
+timing = estate.disclaim_part("Ann", Fraction(1, 4), Date { year: 2026, month: 12, day: 1 })
+Console.print("{timing}")  // timely
+Console.print("{estate.standing("Ann")}")  // partly_disclaimed(1/4)
+for share in estate.shares() {
+  Console.print("{share.taker} {share.fraction}")  // Sam 1/3, Ann 1/4, Bo 1/3, Cal 1/12
+}
+```
+
+Each fraction is of the heir's entire interest, and not of what's left, so a further 1/2 would make
+3/4. Late parts count toward nothing. Until her timely parts total 1, Ann keeps her deadline and its
+reminders. A fraction of 1 is a whole disclaimer.
+
+When an heir is partly disclaimed by f, everyone takes (1 − f) of what they'd take without that
+heir's parts, plus f of what they'd take had the heir died first. So the fraction also covers what
+comes to the heir through another's disclaimer, and nothing that they disclaim comes back to them.
+Part of an estate can then be `:unclaimed`.
+
+A part is refused if its fraction is 0 or above 1. A timely one is also refused if it has the date
+of another of that heir's parts, or takes them above 1. There are two limits:
+- **No more than ten heirs can be partly disclaimed at once,** since each doubles the time that
+  `shares()` takes. Those who have disclaimed everything or died first don't count.
+- **An heir can't disclaim a sum of money, or one gift alone.** A part is always a fraction of
+  everything that would come to them.
 
 ## Reminders
 `register(name, days_before, handler)` stores a handler, which may use your ports to send mail or
@@ -113,8 +142,8 @@ These hold for every call that returns. They take the claims of Stet's own libra
 **Dates**
 - The disclaimer deadline is the same day nine months after the death, or that month's last day. A
   creditor window closes its period after its notice.
-- `deadlines()` lists each window's close, and the deadline of each heir who is eligible or only
-  disclaimed late. It lists each once, in order of date, and nothing else.
+- `deadlines()` lists each window's close, and the deadline of each heir who is eligible, partly
+  disclaimed or only disclaimed late. It lists each once, in order of date, and nothing else.
 
 **Entries**
 - `Estate(…)` accepts an estate of any size exactly when all of these are true:
@@ -124,25 +153,36 @@ These hold for every call that returns. They take the claims of Stet's own libra
 - An estate holds just the heirs, parents and gifts that were entered, and its gifts add up to 1.
   Every heir starts out eligible, including one who is added later.
 - Every heir is named in a gift, or descends from someone who is.
-- A disclaimer is timely exactly when it's dated on or before the deadline. Of an heir's
-  disclaimers, timely or late, the earliest counts.
+- A disclaimer, whole or part, is timely exactly when it's dated on or before the deadline. Of an
+  heir's whole disclaimers, timely or late, the earliest counts, and only a timely one overrides
+  parts. A late part, or a fraction of 1, gives the standing that a whole disclaimer would.
+- An heir's timely parts add up. Below 1, they're partly disclaimed by that total, unless they've
+  disclaimed everything or died first. At 1, the parts count as a whole disclaimer on the latest
+  one's date. No more than ten heirs are ever partly disclaimed.
 - A disclaimer or a death changes nobody else's standing. A new heir changes no standing, and a
   notice changes no standing, no share and no other window.
 - A later entry is refused exactly when it's one of these, and then the estate stays as it was:
-  - a disclaimer by an unknown heir or one who died first, or dated before the death
+  - a disclaimer, whole or part, by an unknown heir or one who died first, or dated before the death
+  - a fraction of 0 or above 1
+  - a timely part below 1 that has the date of another of that heir's parts, takes them above 1, or
+    would make an eleventh heir partly disclaimed
   - the death of an unknown heir
   - a new heir whose name is taken, or who has an unknown parent or none
   - a notice whose name is taken, that's dated before the death, or whose window outlasts 9999
 
 **Shares**
-- Each share is exactly what the rule under "An estate" gives, for any family and gifts, and after
-  any entries. src/succession.stet is that rule as the proof reads it.
-- An heir takes something exactly when they're next in line, and haven't died first or disclaimed in
-  time. Next in line means named in a gift, or descended from someone who is, with that ancestor and
-  everyone in between passed over.
-- The shares add up to exactly 1.
-- A late disclaimer changes no share.
-- A timely disclaimer gives the same shares as recording that the heir died first.
+- Each share, and anything unclaimed, is exactly what the rules under "An estate" and "Disclaiming
+  a part" give, for any family and gifts, and after any entries. src/succession.stet is those rules
+  as the proof reads them.
+- An heir takes something exactly when they're next in line, and haven't died first or disclaimed
+  everything in time. Next in line means named in a gift, or descended from someone who is, with
+  that ancestor and everyone in between passed over or partly disclaimed.
+- The shares, with anything unclaimed, add up to exactly 1.
+- A late disclaimer, whole or part, changes no share.
+- A timely whole disclaimer, or the part that brings an heir's total to 1, gives the same shares as
+  recording that the heir died first.
+- Each heir who is partly disclaimed gives up exactly that fraction of what they'd otherwise take,
+  and it goes just where it would had they died first, whatever the others have disclaimed.
 
 **Reminders**
 - A run only attempts reminders for its estate's listed deadlines, and only if the clock has said
@@ -167,9 +207,12 @@ These hold for every call that returns. They take the claims of Stet's own libra
 
 ## What's only tested
 - That the proved rule is the one that was meant: shares, standings and deadlines are compared with
-  a separate slow model after each of 40 random entries, in families of up to ten. That also checks
-  that nobody loses by another heir's death or disclaimer.
-- Which reason a refusal gives, whom it names, and that fractions are in lowest terms.
+  a separate slow model after each of 40 random entries, parts among them, in families of up to ten.
+  That also checks that nobody loses by another heir's death or disclaimer, and that the order in
+  which parts were entered changes no share.
+- Which reason a refusal gives, whom it names, how much it says is left, and that fractions are in
+  lowest terms.
+- That recording a part repeats no reminder.
 - That an attempt calls its handler, and that the run reports it and its outcome truly. Runs are
   compared with a checklist over random days, failures and wrong clocks, with the History saved and
   loaded in between. There's also a simulation with lost mail and a clock that jumps.
@@ -179,4 +222,7 @@ These hold for every call that returns. They take the claims of Stet's own libra
   on a day when the clocks change, and within a second if the machine was asleep. Work that doesn't
   wait can go on for ten seconds more, and what another server has received can't be called back.
 - Size: a family of 45,000 people in three generations, or of 2,000 people in 1,000 generations,
-  takes under a second.
+  takes under a second if nobody is partly disclaimed. With ten who are, the shares of a family of
+  100 with 100 gifts take under a second, and those of 45,000 people take 10 seconds or more. Long
+  fractions are slower too: the family of 100 takes two seconds if its gifts have dozens of
+  unrelated denominators of 11 digits, and six seconds at 19 digits.
