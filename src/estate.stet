@@ -351,6 +351,16 @@ pub fn Estate.deadlines(self) -> List<Deadline> {
   // A descendant with no share yet is listed too, since a parent could disclaim on the last day.
   undecided = @family.names().filter(heir => not @is_passed_over(heir))
   heirs = undecided.map(heir => Deadline { subject: :disclaimer(heir), date: @disclaimer_deadline })
+
+  // Taking the two kinds apart keeps the proof of the first claim short.
+  prove every deadline: Deadline {
+    heirs.has(deadline) == (deadline.subject is :disclaimer(_) and @is_deadline(deadline))
+  }
+
+  prove every deadline: Deadline {
+    windows.has(deadline) == (deadline.subject is :creditor_window(_) and @is_deadline(deadline))
+  }
+
   (windows + heirs).sorted_by(deadline => deadline.date)
 }
 
