@@ -2,7 +2,10 @@
 // types than an importer may, so test/installed.sh runs this file again in such a program. That's
 // why it shares no helpers with the other tests.
 
-import disclaimers { Estate, Fraction, Gift, Heir }
+import disclaimers {
+  Deadline, Estate, Fraction, Gift, Heir, Period, Refusal, Reminder, Standing, Taker, Timing,
+  Window,
+}
 import time { Date }
 
 fn date(text: Str) -> Date { Date.parse(text) else panic("{text} isn't a date") }
@@ -59,4 +62,59 @@ test "a late part, a timely one and a death each change what's printed" {
   expect "{estate.standing("Bo")}" == "partly_disclaimed(1/4)"
   estate.record_predeceased("Bo")
   expect "{estate.standing("Bo")}" == "predeceased"
+}
+
+fn expect_prints<T: Shown>(value: T, words: Str) { expect "{value}" == words }
+
+// One new case or field can take this away from a whole type, so each type that has it is here.
+test "each type that can be printed keeps its words" {
+  day = date("2027-02-28")
+  deadline = Deadline { subject: :disclaimer("Ann"), date: day }
+  expect_prints(Period.months(4), "months(4)")
+  expect_prints(Period.days(30), "days(30)")
+  expect_prints(
+    Window { opens: day, closes: day },
+    "Window \{ opens: 2027-02-28, closes: 2027-02-28 }",
+  )
+  expect_prints(deadline, "Ann may disclaim until 2027-02-28")
+  expect_prints(Fraction(2, 8), "1/4")
+  expect_prints(Timing.all, "[timely, late]")
+  expect_prints(Standing.disclaimed(day), "disclaimed(2027-02-28)")
+  expect_prints(Taker.heir("Ann"), "Ann")
+  expect_prints(Taker.unclaimed, "(unclaimed)")
+  expect_prints(Refusal.unknown_heir("Anne"), "Anne hasn't been entered as an heir")
+  expect_prints(
+    Reminder { estate: "Okafor", deadline, days_left: 7 },
+    "Okafor: Ann may disclaim until 2027-02-28 (7 days left)",
+  )
+}
+
+data Row { standing: Standing }
+
+// A log line would put these words in quotes if it took them for data, and cut long ones short.
+fn expect_prints_anywhere(standing: Standing, words: Str) {
+  expect "{standing}" == words
+  expect "{[standing]} {Row { standing }}" == "[{words}] Row \{ standing: {words} }"
+
+  logged: LogLine = "{standing} {[standing]}"
+  expect Str(logged) == "{words} [{words}]"
+}
+
+test "a standing prints the same in text, in a list, in a record and in a log" (dated: Date) {
+  expect_prints_anywhere(:eligible, "eligible")
+  expect_prints_anywhere(:predeceased, "predeceased")
+  expect_prints_anywhere(:disclaimed(dated), "disclaimed({dated})")
+  expect_prints_anywhere(:disclaimed_late(dated), "disclaimed_late({dated})")
+}
+
+// Their denominators are nearly unrelated, so each part makes the total some 35 digits longer.
+fn total_of_tiny_parts(count: u8) -> Fraction {
+  var total = Fraction(0, 1)
+  for part in 0..=count { total = total.plus(Fraction(1, u64.max_value() - part)) }
+  total
+}
+
+test "a total of any length prints in full" {
+  total = total_of_tiny_parts(each(0, 1, 2, 40))
+  expect_prints_anywhere(:partly_disclaimed(total), "partly_disclaimed({total})")
 }
