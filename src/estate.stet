@@ -21,6 +21,20 @@ pub type Standing =
   | disclaimed_late(Date)
   | partly_disclaimed(Fraction)  // This holds the total of their timely parts.
 
+// An importer can't print a type by its parts if it holds a Fraction. This gives a LogLine because
+// a log would put a Text in quotes.
+pub Standing is Shown {
+  fn text(self) -> LogLine {
+    match self {
+      :eligible => "eligible"
+      :predeceased => "predeceased"
+      :disclaimed(dated) => "disclaimed({dated})"
+      :disclaimed_late(dated) => "disclaimed_late({dated})"
+      :partly_disclaimed(total) => "partly_disclaimed({fractions.in_full(total)})"
+    }
+  }
+}
+
 // Each one doubles the time that the shares take.
 const max_partly_disclaimed = 10
 

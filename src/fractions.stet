@@ -16,6 +16,17 @@ pub Fraction is Shown {
   }
 }
 
+// A LogLine would quote a long fraction's text, or cut it short, so this adds each digit as a
+// number.
+pub fn in_full(fraction: Fraction) -> LogLine {
+  var line: LogLine = ""
+  for byte in fraction.text().bytes {
+    line = if byte.to_digit(10) is some(digit) { "{line}{digit}" } else { "{line}/" }
+  }
+
+  line
+}
+
 pub fn Fraction.new(numerator: u64, denominator: Denominator) -> Fraction {
   claim result.is_ratio(numerator, denominator)
 
