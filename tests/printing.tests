@@ -6,6 +6,7 @@ import disclaimers {
   Deadline, Estate, Fraction, Gift, Heir, Period, Refusal, Reminder, Standing, Taker, Timing,
   Window,
 }
+import json { Json }
 import time { Date }
 
 fn date(text: Str) -> Date { Date.parse(text) else panic("{text} isn't a date") }
@@ -89,7 +90,7 @@ test "each type that can be printed keeps its words" {
   )
 }
 
-data Row { standing: Standing }
+data Row is Json { standing: Standing }
 
 // A log line would put these words in quotes if it took them for data, and cut long ones short.
 fn expect_prints_anywhere(standing: Standing, words: Str) {
@@ -117,4 +118,14 @@ fn total_of_tiny_parts(count: u8) -> Fraction {
 test "a total of any length prints in full" {
   total = total_of_tiny_parts(each(0, 1, 2, 40))
   expect_prints_anywhere(:partly_disclaimed(total), "partly_disclaimed({total})")
+}
+
+fn row_json(standing: Standing) -> Text { json.encode(Row { standing }) }
+
+test row_json {
+  :eligible                            => `{"standing":"eligible"}`
+  :predeceased                         => `{"standing":"predeceased"}`
+  :disclaimed(date("2026-12-01"))      => `{"standing":{"disclaimed":"2026-12-01"}}`
+  :disclaimed_late(date("2027-03-01")) => `{"standing":{"disclaimed_late":"2027-03-01"}}`
+  :partly_disclaimed(Fraction(2, 8))   => `{"standing":{"partly_disclaimed":"1/4"}}`
 }
