@@ -2,9 +2,10 @@
 // types than an importer may, so test/installed.sh runs this file again in such a program. That's
 // why it shares no helpers with the other tests.
 
+import bytes { Bytes }
 import disclaimers {
-  Deadline, Estate, Fraction, Gift, Heir, Period, Refusal, Reminder, Standing, Taker, Timing,
-  Window,
+  Deadline, Denominator, Estate, Fraction, Gift, Heir, Period, Refusal, Reminder, Standing, Subject,
+  Taker, Timing, Window,
 }
 import json { Json }
 import time { Date }
@@ -90,7 +91,7 @@ test "each type that can be printed keeps its words" {
   )
 }
 
-data Row is Json { standing: Standing }
+data Row is Json, Bytes { standing: Standing }
 
 // A log line would put these words in quotes if it took them for data, and cut long ones short.
 fn expect_prints_anywhere(standing: Standing, words: Str) {
@@ -109,14 +110,14 @@ test "a standing prints the same in text, in a list, in a record and in a log" (
 }
 
 // Their denominators are nearly unrelated, so each part makes the total some 35 digits longer.
-fn total_of_tiny_parts(count: u8) -> Fraction {
+fn total_of_tiny_parts(count: u64) -> Fraction {
   var total = Fraction(0, 1)
-  for part in 0..=count { total = total.plus(Fraction(1, u64.max_value() - part)) }
+  for part in 0..count { total = total.plus(Fraction(1, u64.max_value() - part)) }
   total
 }
 
 test "a total of any length prints in full" {
-  total = total_of_tiny_parts(each(0, 1, 2, 40))
+  total = total_of_tiny_parts(each(1, 2, 3, 40))
   expect_prints_anywhere(:partly_disclaimed(total), "partly_disclaimed({total})")
 }
 
@@ -128,4 +129,42 @@ test row_json {
   :disclaimed(date("2026-12-01"))      => `{"standing":{"disclaimed":"2026-12-01"}}`
   :disclaimed_late(date("2027-03-01")) => `{"standing":{"disclaimed_late":"2027-03-01"}}`
   :partly_disclaimed(Fraction(2, 8))   => `{"standing":{"partly_disclaimed":"1/4"}}`
+}
+
+test "standings that were saved as bytes before parts came still open" {
+  expect bytes.try_decode<Row>([129, 79, 53, 192, 235, 166]) == Row { standing: :eligible }
+  expect bytes.try_decode<Row>([129, 79, 53, 193, 159, 227, 25, 52, 81])
+    == Row { standing: :disclaimed(date("2026-12-01")) }
+}
+
+fn expect_reads_back(standing: Standing) {
+  row = Row { standing }
+  expect json.decode<Row>(json.encode(row)) == row
+  expect bytes.try_decode<Row>(bytes.encode(row)) == row
+}
+
+test "a standing reads back from JSON and bytes" (dated: Date, top: u64, bottom: Denominator) {
+  expect_reads_back(:eligible)
+  expect_reads_back(:predeceased)
+  expect_reads_back(:disclaimed(dated))
+  expect_reads_back(:disclaimed_late(dated))
+  expect_reads_back(:partly_disclaimed(Fraction(top, bottom)))
+}
+
+test "a total reads back even past the 5,000 digits that a Nat does by default" {
+  expect_reads_back(:partly_disclaimed(total_of_tiny_parts(320)))
+}
+
+// The other types that an importer's record can hold, and still be written in both formats.
+data Others is Json, Bytes {
+  heir: Heir,
+  timing: Timing,
+  period: Period,
+  window: Window,
+  subject: Subject,
+}
+
+test "the other types read back from JSON and bytes" (others: Others) {
+  expect json.decode<Others>(json.encode(others)) == others
+  expect bytes.try_decode<Others>(bytes.encode(others)) == others
 }
