@@ -1,5 +1,7 @@
 // One estate's record: the death, the heirs and their gifts, and what has happened since.
 
+import bytes { Bytes }
+import json { Json }
 import time { Date }
 import ./deadlines { Deadline, Period, Window }
 import ./division { Interest, Share }
@@ -34,6 +36,9 @@ pub Standing is Shown {
     }
   }
 }
+
+// A type that has its own text needs a line for each format that's to write its parts.
+pub Standing is Json, Bytes
 
 // Each one doubles the time that the shares take.
 const max_partly_disclaimed = 10

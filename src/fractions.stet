@@ -16,6 +16,18 @@ pub Fraction is Shown {
   }
 }
 
+// Formats write it as that text, and read back any number of digits.
+pub Fraction is FromText {
+  misfit = "must be a fraction, such as 3/8"
+
+  fn read(text: Str) -> Fraction? {
+    (top, bottom) = text.cut('/')
+    numerator = try Nat.parse_decimal(top, max_digits: text.size)
+    denominator = try Nat.parse_decimal(bottom else "1", max_digits: text.size)
+    if denominator.is_zero() { none } else { reduced(numerator, denominator) }
+  }
+}
+
 // A LogLine would quote a long fraction's text, or cut it short, so this adds each digit as a
 // number.
 pub fn in_full(fraction: Fraction) -> LogLine {

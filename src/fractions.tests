@@ -1,7 +1,16 @@
+import json
+
 test "a fraction prints in lowest terms" {
   expect "{Fraction(6, 16)}" == "3/8"
   expect "{Fraction(7, 7)}" == "1"
   expect "{Fraction(0, 5)}" == "0"
+}
+
+test "a fraction is read into lowest terms, and other text is refused" {
+  expect json.try_decode<Fraction>(`"6/16"`) == Fraction(3, 8)
+  expect json.try_decode<Fraction>(`"1"`) == Fraction(1, 1)
+  text = each("", "/", "1/", "/2", "1/0", "0/0", "-1/2", "1/2/3", "0.5", "1 / 2")
+  expect json.try_decode<Fraction>(json.quote(text)) is none
 }
 
 test "equal amounts are equal" (numerator: u16, denominator: u16, factor: u16) {
