@@ -29,6 +29,11 @@ None.
 12. Every heir in an estate is named in a gift, or descends from someone who is.
 13. An heir who disclaims a fraction in time gives up exactly that fraction of what they'd otherwise
     take, and it goes just where it would had they died first.
+14. Whatever an importing program could print before partial disclaimers came, it can still print,
+    in the same words. The limit is that the only formats that can write a standing are JSON and
+    bytes, since each needs a line in the package.
+15. Each example in README.md builds in a program that imports the package, and prints what it
+    shows.
 
 ## Other rules
 - Each notice gives its own period, in months or days. There's no default.
@@ -75,3 +80,6 @@ None.
   were registered.
 - An attempt that midnight or a cancel cuts short is `:interrupted`, even if its handler then fails
   or panics. A handler that runs past its `max_wait` and then panics is reported as having panicked.
+- A log shows a standing in full, with no quotes, though Stet cuts a long record that holds one.
+- A fraction that's read from JSON or bytes may have any number of digits, and is put in lowest
+  terms. One whose denominator is 0 is refused.

@@ -62,6 +62,10 @@ demo/main.stet is a longer example, which `stet build demo/main.stet -o tmp/demo
 | `deadlines()` | Lists, by date, each window's close and each undecided heir's deadline. |
 | `standing(heir)` | Says whether an heir is eligible, died first, disclaimed and when, or is partly disclaimed and by how much. |
 
+A standing prints as `eligible`, `predeceased`, `disclaimed(2026-12-01)`,
+`disclaimed_late(2027-03-01)` or `partly_disclaimed(1/4)`, with the total in lowest terms. Your own
+records can also hold one in JSON or bytes, where a fraction is written as its text, such as "1/4".
+
 A bad entry fails with a `Refusal`, which prints the reason, and changes nothing.
 
 The share of an heir who died first or disclaimed in time goes to their descendants, per stirpes.
@@ -74,7 +78,7 @@ The package saves nothing. Keep your entries, and build the estate from them aga
 starts, or to correct a mistake.
 
 ## Disclaiming a part
-Suppose that in the example above, Ann disclaims only a quarter:
+Suppose that once the estate above has been entered, Ann disclaims only a quarter:
 
 ```stet
 timing = estate.disclaim_part("Ann", Fraction(1, 4), Date { year: 2026, month: 12, day: 1 })
@@ -213,6 +217,10 @@ These hold for every call that returns. They take the claims of Stet's own libra
 - Which reason a refusal gives, whom it names, how much it says is left, and that fractions are in
   lowest terms.
 - That recording a part repeats no reminder.
+- How standings and the other types print, and that a standing reads back from JSON and bytes.
+  test/installed.sh checks those in a new program that has added the package. It also builds this
+  page's examples there, and compares what they print with their comments, on a day when no reminder
+  is due.
 - That an attempt calls its handler, and that the run reports it and its outcome truly. Runs are
   compared with a checklist over random days, failures and wrong clocks, with the History saved and
   loaded in between. There's also a simulation with lost mail and a clock that jumps.
