@@ -1,7 +1,17 @@
 # Notes
 
 ## Open questions
-None.
+- **Should a correction of the death change a standing when the deadline moves across a
+  disclaimer?** The ticket says that standings and shares carry over as they are. But with the death
+  moved from 2026-05-31 to 2026-05-13, a disclaimer dated 2027-02-20 would then be after its
+  deadline and still move a share, against rule 2. The other way, a timely one would move none,
+  against rules 3 and 13. So those disclaimers are judged by the new deadline, and all else carries
+  over.
+- **What should happen to late parts that a correction makes timely, if they don't fit?** Late parts
+  aren't checked against each other, so they may share a date or total more than 1. A correction may
+  also leave more than ten heirs partly disclaimed. The ticket lists no such refusals, but picking
+  which parts to ignore would break rule 13, so the correction is refused. The estate then has to be
+  entered again, since no part can be withdrawn.
 
 ## What must always hold
 1. An heir's deadline is the same day nine months after the death, or the last day of that month if
@@ -34,6 +44,10 @@ None.
     bytes, since each needs a line in the package.
 15. Each example in README.md builds in a program that imports the package, and prints what it
     shows.
+16. After a correction, the disclaimer deadline is that of a new estate with the corrected date of
+    death. Rules 2, 3 and 13 go by that deadline, whenever the disclaimer was entered.
+17. A correction never moves a creditor window.
+18. A refused correction changes nothing.
 
 ## Other rules
 - Each notice gives its own period, in months or days. There's no default.
@@ -43,7 +57,8 @@ None.
   heir nothing, ends their reminders.
 - Of an heir's whole disclaimers, the earliest counts. No disclaimer or part can be withdrawn.
 - A part is a fraction of the heir's entire interest, and not of what's left, so their timely parts
-  add up. Late parts count toward nothing. A fraction of 1 is a whole disclaimer, and not a part.
+  add up. Late parts count toward nothing, unless a correction makes them timely. A fraction of 1 is
+  a whole disclaimer, and not a part.
 - A part is first refused for whatever a whole disclaimer would be. Then come, in this order: a
   fraction of 0 or above 1, even if it's late; a timely part with the date of another of that
   heir's parts; one that takes their parts above 1; and one that would leave more than ten heirs
@@ -72,6 +87,15 @@ None.
   may be only part of the estate, and is listed last.
 - An heir may take under several gifts, and through each of their parents. The amounts add up.
 - A notice can't be dated before the death, and the day of the notice isn't counted in its period.
+- A correction is refused for the first of these: a deadline after 9999; a notice or a disclaimer
+  that's dated before the corrected death; an heir's timely parts that share a date or go above 1;
+  and more than ten heirs partly disclaimed. Every disclaimer that was accepted is on record for
+  this, even one that's late or overridden.
+- Parts that don't fit are no bar to a correction if their heir died first or has disclaimed
+  everything in time without them. They then count toward nothing. Parts that already counted are
+  fitted first.
+- A reminder only counts for the deadline that it gave. If a correction brings back an earlier
+  deadline, the reminders that were sent for it count again, and aren't repeated.
 - An estate's name is all that tells it apart in a History.
 - `max_wait` is five minutes by default, and is for each attempt. So a server that's stuck costs an
   hour for every twelve reminders, and on a deadline's day that can use up the time that's left.
