@@ -8,7 +8,7 @@ import ./division { Interest, Share }
 import ./family { Family, Heir }
 import ./fractions { Fraction }
 import ./gifts { CheckedGift, Gift }
-import ./parts { Parts }
+import ./parts { Part, Parts }
 import ./ratios { Ratio }
 import ./refusals { Refusal }
 import ./succession { Succession }
@@ -51,10 +51,9 @@ pub type Estate {
   family: Family,
   gifts: List<CheckedGift>,
   predeceased: Set<Text> = Set(),
-  // Each heir's earliest disclaimer, so that a later one can't undo it. Timely parts only count
-  // here once they total 1.
+  // Each heir's earliest whole disclaimer, so that a later one can't undo it.
   disclaimers: Map<Text, Date> = Map(),
-  timely_parts: Map<Text, Parts> = Map(),
+  parts: Map<Text, Parts> = Map(),
   // Those with timely parts who aren't passed over, so that the limit needs no search.
   partly_disclaimed: Set<Text> = Set(),
   // Each creditor window, by the name of the notice that opened it.
@@ -63,12 +62,11 @@ pub type Estate {
   claim deadlines.is_months_after(@disclaimer_deadline, @died, 9)
   // Nothing is on record about a stranger, so an heir who is found later starts out eligible.
   claim every name: Text { @family.has(name) or @known_standing(name) == :eligible }
-  // Parts are only kept if they're timely, and once they total 1 the heir is passed over.
+  // A part is counted exactly if it's timely.
   claim every heir: Text {
-    if @timely_parts.get(heir) is some(theirs) {
-      not theirs.total.numerator.is_zero()
-        and (ratios.of(theirs.total).is_below_one() or @is_passed_over(heir))
-        and every dated in theirs.dates { dated <= @disclaimer_deadline }
+    if @parts.get(heir) is some(theirs) {
+      theirs.counted.all(part => part.dated <= @disclaimer_deadline)
+        and theirs.uncounted.all(part => part.dated > @disclaimer_deadline)
     }
   }
   // No more than ten heirs are ever partly disclaimed.
@@ -94,7 +92,7 @@ pub type Estate {
     @name == old @name and @died == old @died and identical(@gifts, old @gifts)
   }
   claim every method except [add_heir] { identical(@family, old @family) }
-  claim every method except [disclaim_part] { identical(@timely_parts, old @timely_parts) }
+  claim every method except [disclaim_part] { identical(@parts, old @parts) }
   claim every method except [add_notice] { identical(@windows, old @windows) }
   claim every method except [record_predeceased, disclaim, disclaim_part] {
     every heir: Text { @known_standing(heir) == (old self).known_standing(heir) }
@@ -123,7 +121,7 @@ pub fn Estate.new(take name: Text, died: Date, heirs: [Heir], will: [Gift]) -> E
     result.name == old name
       and result.died == died
       and result.windows.is_empty()
-      and result.timely_parts.is_empty()
+      and result.parts.is_empty()
   }
 
   claim if succeeds {
@@ -267,7 +265,7 @@ pub fn Estate.disclaim_part(edit self, heir: Str, fraction: Fraction, dated: Dat
       or given.is_zero()
       or given.is_above_one()
       or is_timely_part
-        and (had.dates.has(dated)
+        and (had.counted.any(part => part.dated == dated)
           or total.is_above_one()
           or total.is_below_one()
             and was is :eligible | :disclaimed_late(_)
@@ -275,16 +273,17 @@ pub fn Estate.disclaim_part(edit self, heir: Str, fraction: Fraction, dated: Dat
   claim if fails { identical(self, old self) }
   claim if succeeds { (result == :timely) == (dated <= @disclaimer_deadline) }
 
-  // A late part, or a fraction of 1, does just what a whole disclaimer would.
+  // A late part, or a fraction of 1, gives the standing that a whole disclaimer would.
   claim if succeeds and not is_timely_part {
     @known_standing(heir) == (old self).standing_after(heir, dated)
-      and identical(@timely_parts, old @timely_parts)
+      and @parts_of(heir).counted == had.counted
+      and @parts_of(heir).total == had.total
   }
 
   // Timely parts add up, and at 1 they count as a whole disclaimer on the latest one's date.
   claim if succeeds and is_timely_part {
     now = @parts_of(heir)
-    ratios.of(now.total).equals(total) and now.dates == had.dates + [dated]
+    ratios.of(now.total).equals(total) and now.counted == had.counted + [Part { fraction, dated }]
   }
 
   claim if succeeds and is_timely_part and total.is_below_one() {
@@ -293,14 +292,14 @@ pub fn Estate.disclaim_part(edit self, heir: Str, fraction: Fraction, dated: Dat
   }
 
   claim if succeeds and is_timely_part and not total.is_below_one() {
-    @parts_of(heir).dates.max() is some(latest)
+    @parts_of(heir).counted.map(part => part.dated).max() is some(latest)
       and @known_standing(heir) == (old self).standing_after(heir, latest)
   }
 
   claim every other: Text {
     other == heir
       or @known_standing(other) == (old self).known_standing(other)
-        and @timely_parts.get(other) == (old @timely_parts).get(other)
+        and @parts.get(other) == (old @parts).get(other)
   }
 
   @check_may_disclaim(heir, dated)
@@ -308,30 +307,32 @@ pub fn Estate.disclaim_part(edit self, heir: Str, fraction: Fraction, dated: Dat
     fail Refusal.bad_fraction(fraction)
   }
 
-  // Only the date of a late part matters, just as for a late disclaimer of everything.
-  if fractions.compare_to_one(fraction) == 0 or @timing(dated) is :late {
-    return @disclaim(heir, dated)
+  if fractions.compare_to_one(fraction) == 0 { return @disclaim(heir, dated) }
+  if @timing(dated) is :late {
+    @parts.get_or_insert_by(heir, () => Parts()).set_aside(Part { fraction, dated })
+    return :late
   }
 
   var theirs = @parts_of(heir)
-  theirs.add(fraction, dated)
-  if theirs.completed_on() is some(latest) {
-    _ = @disclaim(heir, latest)
+  theirs.add(Part { fraction, dated })
+  if theirs.completed_on() is not none {
+    @partly_disclaimed.swap_remove(heir)
   } else if not @is_passed_over(heir) and not @partly_disclaimed.has(heir) {
     if @partly_disclaimed.size == max_partly_disclaimed { fail Refusal.too_many_partly_disclaimed }
     @partly_disclaimed.add(heir)
   }
 
-  @timely_parts[heir] = theirs
+  @parts[heir] = theirs
   :timely
 }
 
 fn Estate.check_may_disclaim(self, heir: Str, dated: Date) {
-  if @standing(heir) is :predeceased { fail Refusal.heir_predeceased(heir) }
+  _ = @family.position_of(heir)
+  if @predeceased.has(heir) { fail Refusal.heir_predeceased(heir) }
   if dated < @died { fail Refusal.before_death(dated) }
 }
 
-fn Estate.parts_of(self, heir: Str) -> Parts { @timely_parts.get(heir) else Parts() }
+fn Estate.parts_of(self, heir: Str) -> Parts { @parts.get(heir) else Parts() }
 
 // Records a notice to creditors, and returns the window that it opens. An estate may have several,
 // such as one that's published and one that's mailed, and each needs a name of its own.
@@ -506,7 +507,8 @@ spec fn Estate.rule(self) -> Succession {
 
 fn Estate.interest(self, heir: Str) -> Interest {
   if @is_passed_over(heir) { return :passed_over }
-  if @timely_parts.get(heir) is some(theirs) { :partly_disclaimed(theirs.total) } else { :intact }
+  theirs = @parts.get(heir) else return :intact
+  if theirs.counted.is_empty() { :intact } else { :partly_disclaimed(theirs.total) }
 }
 
 fn Estate.timing(self, dated: Date) -> Timing {
@@ -515,16 +517,32 @@ fn Estate.timing(self, dated: Date) -> Timing {
 
 fn Estate.known_standing(self, heir: Str) -> Standing {
   if @predeceased.has(heir) { return :predeceased }
-  earliest = @disclaimers.get(heir)
-  if earliest is some(dated) and @timing(dated) is :timely { return :disclaimed(dated) }
-  if @timely_parts.get(heir) is some(theirs) { return :partly_disclaimed(theirs.total) }
-  if earliest is some(dated) { :disclaimed_late(dated) } else { :eligible }
+  whole = @disclaimers.get(heir)
+  if @parts.get(heir) is some(theirs) { return standing_with(theirs, whole, @disclaimer_deadline) }
+  dated = whole else return :eligible
+  if @timing(dated) is :timely { :disclaimed(dated) } else { :disclaimed_late(dated) }
+}
+
+// The standing of an heir who didn't die first, from their parts and any whole disclaimer.
+fn standing_with(theirs: Parts, whole: Date?, deadline: Date) -> Standing {
+  if earlier(whole, theirs.completed_on()) is some(dated) and dated <= deadline {
+    return :disclaimed(dated)
+  }
+
+  if not theirs.counted.is_empty() { return :partly_disclaimed(theirs.total) }
+  late = earlier(whole, theirs.uncounted.map(part => part.dated).min())
+  :disclaimed_late(late else return :eligible)
+}
+
+fn earlier(one: Date?, other: Date?) -> Date? {
+  if one is some(a) and other is some(b) and b < a { other } else { one else other }
 }
 
 fn Estate.is_passed_over(self, heir: Str) -> Bool {
   claim result
     == (@predeceased.has(heir)
-      or @disclaimers.get(heir) is some(dated) and dated <= @disclaimer_deadline)
+      or @disclaimers.get(heir) is some(dated) and dated <= @disclaimer_deadline
+      or @parts.get(heir) is some(theirs) and not ratios.of(theirs.total).is_below_one())
 
   @known_standing(heir) is :predeceased | :disclaimed(_)
 }

@@ -1,38 +1,56 @@
-// The fractions that one heir has disclaimed in time. Each is of their entire interest.
+// The fractions that one heir has disclaimed. Each is of their entire interest.
 
 import time { Date }
 import ./fractions { Fraction }
 import ./ratios
 import ./refusals { Refusal }
 
-pub type Parts { pub readonly total: Fraction, pub readonly dates: List<Date> }
+pub data Part { fraction: Fraction, dated: Date }
+
+pub type Parts {
+  pub readonly counted: List<Part>,
+  pub readonly total: Fraction,  // This is the sum of those that are counted.
+  // Late parts are kept too, since a corrected date of death could make them timely.
+  pub readonly uncounted: List<Part>,
+}
   // Nobody disclaims more than they have.
   claim @total.numerator.value() <= @total.denominator.value()
 
 pub fn Parts.new() -> Parts {
-  claim ratios.of(result.total).is_zero() and result.dates.is_empty()
+  claim ratios.of(result.total).is_zero()
+  claim result.counted.is_empty() and result.uncounted.is_empty()
 
-  Parts { total: Fraction(0, 1), dates: [] }
+  Parts { counted: [], total: Fraction(0, 1), uncounted: [] }
 }
 
-pub fn Parts.add(edit self, fraction: Fraction, dated: Date) fails Refusal {
-  spec sum = ratios.of(old @total).plus(ratios.of(fraction))
+// Counts a timely part.
+pub fn Parts.add(edit self, part: Part) fails Refusal {
+  spec sum = ratios.of(old @total).plus(ratios.of(part.fraction))
 
-  claim fails == ((old @dates).has(dated) or sum.is_above_one())
+  claim fails == ((old self).counts_one_dated(part.dated) or sum.is_above_one())
   claim if fails { identical(self, old self) }
   claim if succeeds {
-    ratios.of(@total).equals(sum) and @dates == old @dates + [dated]
+    ratios.of(@total).equals(sum) and @counted == old @counted + [part]
   }
 
+  claim @uncounted == old @uncounted
+
   // It was probably entered twice.
-  if @dates.has(dated) { fail Refusal.duplicate_part(dated) }
-  total = @total.plus(fraction)
+  if @counts_one_dated(part.dated) { fail Refusal.duplicate_part(part.dated) }
+  total = @total.plus(part.fraction)
   if fractions.compare_to_one(total) > 0 { fail Refusal.too_little_left(fractions.rest(@total)) }
   @total = total
-  @dates.push(dated)
+  @counted.push(part)
 }
 
-// Returns the latest part's date if the parts total 1, and otherwise none.
+// Keeps a part on record without counting it.
+pub fn Parts.set_aside(edit self, part: Part) { @uncounted.push(part) }
+
+pub fn Parts.counts_one_dated(self, dated: Date) -> Bool {
+  @counted.any(part => part.dated == dated)
+}
+
+// Returns the latest counted part's date if they total 1, and otherwise none.
 pub fn Parts.completed_on(self) -> Date? {
-  if fractions.compare_to_one(@total) == 0 { @dates.max() } else { none }
+  if fractions.compare_to_one(@total) == 0 { @counted.map(part => part.dated).max() } else { none }
 }
