@@ -46,6 +46,31 @@ pub fn Parts.add(edit self, part: Part) fails Refusal {
 // Keeps a part on record without counting it.
 pub fn Parts.set_aside(edit self, part: Part) { @uncounted.push(part) }
 
+// Returns the same parts as they count once the deadline has moved. A timely one that `add` refuses
+// is set aside, for `misfit` to find. Those that already count go first, so none is pushed out.
+pub fn Parts.recounted(self, old_deadline: Date, deadline: Date) -> Parts {
+  entered = @entered()
+  if entered.all(part => (part.dated <= old_deadline) == (part.dated <= deadline)) { return self }
+
+  var recounted = Parts()
+  for part in entered {
+    if part.dated > deadline {
+      recounted.set_aside(part)
+    } else {
+      recounted.add(part) catch _ { recounted.set_aside(part) }
+    }
+  }
+
+  recounted
+}
+
+// Returns a part that's timely but couldn't be counted, if there is one.
+pub fn Parts.misfit(self, deadline: Date) -> Part? {
+  @uncounted.first_where(part => part.dated <= deadline)
+}
+
+pub fn Parts.entered(self) -> List<Part> { @counted + @uncounted }
+
 pub fn Parts.counts_one_dated(self, dated: Date) -> Bool {
   @counted.any(part => part.dated == dated)
 }
