@@ -1,7 +1,7 @@
 import clock { FakeClock }
 import sim
 import tzdata
-import ./src/helpers { date, describe_shares, estate_left_to, sample_estate }
+import ./src/helpers { date, describe_shares, estate_left_to, okafor, sample_estate }
 
 port Mail {
   send(text: Str) within 1m -> accepted | down
@@ -150,6 +150,50 @@ test "a part repeats no reminder, and they end once everything is disclaimed" {
     expect scheduler.run_due(estate, edit sent).is_empty()
     expect describe_shares(estate) == "(unclaimed) 1"
   })
+}
+
+test "a correction repeats the heirs' reminders only if it moves their deadline" {
+  var estate = okafor(), sent = History()
+  _ = estate.add_notice("mailed", date("2026-10-20"), :months(4))
+  set_clock("2027-02-01T09:00:00-06:00")
+  with_scheduler(chicago(), (edit scheduler) => {
+    scheduler.register("email", [30], mail)
+    expect scheduler.run_due(estate, edit sent).map(attempt => attempt.reminder.days_left)
+      == [19, 27, 27, 27, 27]
+
+    expect estate.correct_death(date("2026-05-30")) == date("2027-02-28")
+    expect scheduler.run_due(estate, edit sent).is_empty()
+
+    _ = estate.correct_death(date("2026-05-13"))
+    expect describe(scheduler.run_due(estate, edit sent)) == "sent sent sent sent"
+
+    // The first reminders gave this deadline, so they count again.
+    _ = estate.correct_death(date("2026-05-31"))
+    expect scheduler.run_due(estate, edit sent).is_empty()
+  })
+
+  expect Mail.texts[5..] == [
+    "Okafor: Sam may disclaim until 2027-02-13 (12 days left)",
+    "Okafor: Ann may disclaim until 2027-02-13 (12 days left)",
+    "Okafor: Bo may disclaim until 2027-02-13 (12 days left)",
+    "Okafor: Cal may disclaim until 2027-02-13 (12 days left)",
+  ]
+}
+
+test "reminders stop if the corrected deadline has passed, and resume if it hasn't" {
+  var estate = estate_left_to(["Sam"]), sent = History()
+  set_clock("2027-02-21T09:00:00-06:00")
+  with_scheduler(chicago(), (edit scheduler) => {
+    scheduler.register("email", [7], mail)
+    Mail.send.answer_next(:down)
+    expect describe(scheduler.run_due(estate, edit sent)) == "failed"
+    _ = estate.correct_death(date("2026-05-20"))
+    expect scheduler.run_due(estate, edit sent).is_empty()
+    _ = estate.correct_death(date("2026-05-21"))
+    expect describe(scheduler.run_due(estate, edit sent)) == "sent"
+  })
+
+  expect Mail.texts == ["Okafor: Sam may disclaim until 2027-02-21 (0 days left)"]
 }
 
 test "one history serves several estates" {

@@ -62,11 +62,12 @@ pub type Estate {
   claim deadlines.is_months_after(@disclaimer_deadline, @died, 9)
   // Nothing is on record about a stranger, so an heir who is found later starts out eligible.
   claim every name: Text { @family.has(name) or @known_standing(name) == :eligible }
-  // A part is counted exactly if it's timely.
+  // No late part is counted. Every timely one is, unless the heir is passed over without it.
   claim every heir: Text {
     if @parts.get(heir) is some(theirs) {
       theirs.counted.all(part => part.dated <= @disclaimer_deadline)
-        and theirs.uncounted.all(part => part.dated > @disclaimer_deadline)
+        and (theirs.uncounted.all(part => part.dated > @disclaimer_deadline)
+          or @is_passed_over(heir))
     }
   }
   // No more than ten heirs are ever partly disclaimed.
@@ -88,17 +89,17 @@ pub type Estate {
     succession.is_named(heir, @gifts) or @family.has_parent(heir)
   }
   // Each kind of entry changes only what it's about.
-  claim every method {
-    @name == old @name and @died == old @died and identical(@gifts, old @gifts)
-  }
+  claim every method { @name == old @name and identical(@gifts, old @gifts) }
+  claim every method except [correct_death] { @died == old @died }
   claim every method except [add_heir] { identical(@family, old @family) }
-  claim every method except [disclaim_part] { identical(@parts, old @parts) }
+  claim every method except [disclaim_part, correct_death] { identical(@parts, old @parts) }
   claim every method except [add_notice] { identical(@windows, old @windows) }
-  claim every method except [record_predeceased, disclaim, disclaim_part] {
+  claim every method except [record_predeceased, disclaim, disclaim_part, correct_death] {
     every heir: Text { @known_standing(heir) == (old self).known_standing(heir) }
   }
-  // No later entry brings back an heir who died first or disclaimed everything in time.
-  claim every method {
+  // No later entry brings back an heir who died first or disclaimed everything in time. Only a
+  // correction can, by making their disclaimer late.
+  claim every method except [correct_death] {
     every heir: Text {
       if (old self).is_passed_over(heir) { @is_passed_over(heir) }
     }
@@ -355,6 +356,42 @@ pub fn Estate.add_notice(edit self, notice: Str, dated: Date, period: Period) ->
   window
 }
 
+// Corrects the date of death, and returns the new deadline for disclaimers. Those on record are
+// judged by it too, so one that's dated between the two deadlines becomes timely or late.
+pub fn Estate.correct_death(edit self, died: Date) -> Date fails Refusal {
+  deadline = deadlines.disclaimer_deadline(died) else fail Refusal.past_year_9999
+  if @earliest_entry() is some(dated) and dated < died { fail Refusal.earlier_entry(dated) }
+
+  if deadline != @disclaimer_deadline {
+    var recounted = Map<Text, Parts>(), partly_disclaimed = Set<Text>()
+    for heir, before in @parts {
+      theirs = before.recounted(@disclaimer_deadline, deadline)
+      standing = @standing_with(heir, theirs, deadline)
+      if standing is not :predeceased | :disclaimed(_) and theirs.misfit(deadline) is some(part) {
+        fail Refusal.misfit_part(heir, part.dated)
+      }
+
+      if standing is :partly_disclaimed(_) { partly_disclaimed.add(heir) }
+      recounted[heir] = theirs
+    }
+
+    if partly_disclaimed.size > max_partly_disclaimed { fail Refusal.too_many_partly_disclaimed }
+    @parts = recounted
+    @partly_disclaimed = partly_disclaimed
+    @disclaimer_deadline = deadline
+  }
+
+  @died = died
+  deadline
+}
+
+// Returns the date of the earliest notice or disclaimer, even one that's late or overridden.
+fn Estate.earliest_entry(self) -> Date? {
+  notices = @windows.map((_, window) => window.opens)
+  entered = @parts.values().flat_map(theirs => theirs.entered())
+  (notices + @disclaimers.values() + entered.map(part => part.dated)).min()
+}
+
 // Returns the close of each creditor window, and the deadline of each heir who hasn't died first or
 // disclaimed everything in time. They're in order of date, and include those that have passed.
 pub fn Estate.deadlines(self) -> List<Deadline> {
@@ -516,15 +553,16 @@ fn Estate.timing(self, dated: Date) -> Timing {
 }
 
 fn Estate.known_standing(self, heir: Str) -> Standing {
+  if @parts.get(heir) is some(theirs) { return @standing_with(heir, theirs, @disclaimer_deadline) }
   if @predeceased.has(heir) { return :predeceased }
-  whole = @disclaimers.get(heir)
-  if @parts.get(heir) is some(theirs) { return standing_with(theirs, whole, @disclaimer_deadline) }
-  dated = whole else return :eligible
+  dated = @disclaimers.get(heir) else return :eligible
   if @timing(dated) is :timely { :disclaimed(dated) } else { :disclaimed_late(dated) }
 }
 
-// The standing of an heir who didn't die first, from their parts and any whole disclaimer.
-fn standing_with(theirs: Parts, whole: Date?, deadline: Date) -> Standing {
+// The standing that an heir would have with these parts and this deadline.
+fn Estate.standing_with(self, heir: Str, theirs: Parts, deadline: Date) -> Standing {
+  if @predeceased.has(heir) { return :predeceased }
+  whole = @disclaimers.get(heir)
   if earlier(whole, theirs.completed_on()) is some(dated) and dated <= deadline {
     return :disclaimed(dated)
   }

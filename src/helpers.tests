@@ -25,6 +25,23 @@ pub fn sample_estate(name: Str = "Okafor") -> Estate {
   Estate(name, date("2026-05-31"), heirs, will)
 }
 
+// The estate in README.md. The deadline for disclaimers is 2027-02-28.
+pub fn okafor() -> Estate {
+  heirs = [
+    Heir { name: "Sam" },
+    Heir { name: "Ann" },
+    Heir { name: "Bo" },
+    Heir { name: "Cal", parents: ["Ann"] },
+  ]
+
+  will = [
+    Gift { share: Fraction(1, 3), takers: ["Sam"] },
+    Gift { share: Fraction(2, 3), takers: ["Ann", "Bo"] },
+  ]
+
+  Estate("Okafor", date("2026-05-31"), heirs, will)
+}
+
 // The takers share one gift of everything. The deadline for disclaimers is 2027-02-28.
 pub fn estate_left_to(takers: List<Text>) -> Estate {
   will = [Gift { share: Fraction(1, 1), takers }]

@@ -18,6 +18,8 @@ pub type Refusal =
   | duplicate_part(Date)
   | too_little_left(Fraction)  // This holds what's left.
   | too_many_partly_disclaimed
+  | earlier_entry(Date)      // This holds the date of the earliest notice or disclaimer.
+  | misfit_part(Text, Date)  // This holds the heir, and the part's date.
 
 pub Refusal is Shown {
   fn text(self) -> Text {
@@ -38,6 +40,10 @@ pub Refusal is Shown {
       :duplicate_part(date) => "this heir already has a part dated {date}"
       :too_little_left(left) => "this heir has only {left} left to disclaim"
       :too_many_partly_disclaimed => "no more than ten heirs can be partly disclaimed"
+      :earlier_entry(date) =>
+        "a notice or a disclaimer is dated {date}, which is before the corrected date of death"
+      :misfit_part(name, date) =>
+        "{name}'s part of {date} would be timely, but repeats a date or takes their total above 1"
     }
   }
 }

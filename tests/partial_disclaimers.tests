@@ -1,26 +1,10 @@
 // Disclaiming a part, as a caller sees it. The deadline is always 2027-02-28.
 
-import disclaimers { Estate, Fraction, Gift, Heir }
+import disclaimers { Estate, Fraction, Heir }
 import time { Date }
-import /src/helpers { date, describe_shares, estate_left_to }
+import /src/helpers { date, describe_shares, estate_left_to, okafor }
 
 const december_1 = Date { year: 2026, month: 12, day: 1 }
-
-fn okafor() -> Estate {
-  heirs = [
-    Heir { name: "Sam" },
-    Heir { name: "Ann" },
-    Heir { name: "Bo" },
-    Heir { name: "Cal", parents: ["Ann"] },
-  ]
-
-  will = [
-    Gift { share: Fraction(1, 3), takers: ["Sam"] },
-    Gift { share: Fraction(2, 3), takers: ["Ann", "Bo"] },
-  ]
-
-  Estate("Okafor", date("2026-05-31"), heirs, will)
-}
 
 test "timely parts add up, and late ones count toward nothing" {
   var estate = okafor()
