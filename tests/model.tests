@@ -7,8 +7,6 @@ import time { Date }
 import /src/fractions
 
 const names: List<Text> = ["A", "B", "C", "D", "E", "F", "G", "H", "I", "J"]
-const death = Date { year: 2026, month: 12, day: 31 }
-const last_day = Date { year: 2027, month: 9, day: 30 }
 
 // Any gift to five or fewer, and then any path through ten people, splits this evenly. So the model
 // needs no fractions.
@@ -19,16 +17,51 @@ data Part { heir: Text, sixths: Size, dated: Date }
 
 // Keeps every entry as it was made, and works everything else out when it's asked.
 data Model {
+  death: Date = Date { year: 2026, month: 12, day: 31 },
   heirs: List<Heir> = [],
   gifts: List<ModelGift> = [],
   dead: List<Text> = [],
   disclaimers: List<(Text, Date)> = [],
   parts: List<Part> = [],
+  notices: List<Date> = [],
   windows: List<Deadline> = [],
 }
 
+fn Model.last_day(self) -> Date {
+  months = @death.year * 12 + @death.month - 1 + 9
+  (year, month) = (months / 12, months % 12 + 1)
+  Date { year, month, day: min(@death.day, time.days_in_month(year, month)) }
+}
+
+// Leaves out any that don't fit, which only a correction can bring about.
 fn Model.timely_parts(self, heir: Str) -> List<Part> {
-  @parts.filter(part => part.heir == heir and part.dated <= last_day)
+  var kept = List<Part>()
+  for part in @parts.filter(part => part.heir == heir and part.dated <= @last_day()) {
+    is_repeat = kept.any(other => other.dated == part.dated)
+    if not is_repeat and kept.sum(other => other.sixths) + part.sixths <= 6 { kept.push(part) }
+  }
+
+  kept
+}
+
+// Puts the parts that count now ahead of the rest.
+fn Model.corrected(self, death: Date) -> Model {
+  var counting = names.flat_map(name => @timely_parts(name)), rest = copy @parts
+  for part in counting {
+    _ = rest.remove(rest.find(part) else panic("it came from there"))
+  }
+
+  Model { ..self, death, parts: counting + rest }
+}
+
+fn Model.earliest_entry(self) -> Date? {
+  (@notices + @disclaimers.map(((_, dated)) => dated) + @parts.map(part => part.dated)).min()
+}
+
+// True if the heir could still take, and one of their timely parts would be ignored.
+fn Model.has_misfit(self, heir: Str) -> Bool {
+  timely = @parts.count(part => part.heir == heir and part.dated <= @last_day())
+  not @is_out(heir) and @timely_parts(heir).size < timely
 }
 
 fn Model.sixths_disclaimed(self, heir: Str) -> Int { @timely_parts(heir).sum(part => part.sixths) }
@@ -37,7 +70,7 @@ fn Model.standing(self, heir: Str) -> Standing {
   if @dead.has(heir) { return :predeceased }
   wholes = @disclaimers.filter(((name, _)) => name == heir).map(((_, dated)) => dated)
   sixths = @sixths_disclaimed(heir)
-  var complete = wholes.filter(dated => dated <= last_day)
+  var complete = wholes.filter(dated => dated <= @last_day())
   if sixths == 6 and @timely_parts(heir).map(part => part.dated).max() is some(latest) {
     complete.push(latest)
   }
@@ -52,8 +85,8 @@ fn Model.standing(self, heir: Str) -> Standing {
 fn Model.refusal(self, part: Part) -> Refusal? {
   if @dead.has(part.heir) { return :heir_predeceased(part.heir) }
   if not 0 < part.sixths <= 6 { return :bad_fraction(Fraction(u64(part.sixths), 6)) }
-  if part.sixths == 6 or part.dated > last_day { return none }
-  if @parts.any(other => other.heir == part.heir and other.dated == part.dated) {
+  if part.sixths == 6 or part.dated > @last_day() { return none }
+  if @timely_parts(part.heir).any(other => other.dated == part.dated) {
     return :duplicate_part(part.dated)
   }
 
@@ -63,13 +96,13 @@ fn Model.refusal(self, part: Part) -> Refusal? {
 
 fn Model.is_out(self, heir: Str) -> Bool {
   @dead.has(heir)
-    or @disclaimers.any(((name, dated)) => name == heir and dated <= last_day)
+    or @disclaimers.any(((name, dated)) => name == heir and dated <= @last_day())
     or @sixths_disclaimed(heir) == 6
 }
 
 fn Model.deadlines(self) -> List<Deadline> {
   undecided = @heirs.filter(heir => not @is_out(heir.name))
-  own = undecided.map(heir => Deadline { subject: :disclaimer(heir.name), date: last_day })
+  own = undecided.map(heir => Deadline { subject: :disclaimer(heir.name), date: @last_day() })
   (@windows + own).sorted_by(deadline => deadline.date)
 }
 
@@ -170,7 +203,7 @@ fn days_after(date: Date, days: Int) -> Date { date.plus_days(days) else panic("
 fn Model.estate(self) -> Estate {
   total = u64(@gifts.sum(gift => gift.weight))
   will = @gifts.map(gift => Gift { share: Fraction(u64(gift.weight), total), takers: gift.takers })
-  Estate("Model", death, @heirs, will)
+  Estate("Model", @death, @heirs, will)
 }
 
 // True if the heir who held this share now holds at least as much.
@@ -190,12 +223,16 @@ test "the shares, standings and deadlines agree with the model after every entry
   }
 
   // Some estates have no parts, some have a few, and some have little else.
-  kinds = 6 + [0, 3, 20][rng.below(3)]
+  kinds = 7 + [0, 3, 20][rng.below(3)]
+
+  // In some the parts are mostly late, and in some the notices leave room for a later death.
+  (part_delay, notice_delay) = (3 * rng.below(2), 20 * rng.below(2))
   var estate = model.estate()
   expect estate.shares() == model.shares()
 
   for step in 0..40 {
     var before = estate.shares()
+    (death, last_day) = (model.death, model.last_day())
     heir = names[rng.below(model.heirs.size)]
     match rng.below(kinds) {
       0 => {
@@ -224,14 +261,32 @@ test "the shares, standings and deadlines agree with the model after every entry
       }
       5 => {
         days = 270 + rng.below(7)
-        _ = estate.add_notice("{step}", death, :days(days))
+        dated = days_after(death, notice_delay)
+        _ = estate.add_notice("{step}", dated, :days(days - notice_delay))
+        model.notices.push(dated)
         model.windows.push(Deadline {
           subject: :creditor_window("{step}"),
           date: days_after(death, days),
         })
       }
+      6 => {
+        // The deadline mostly moves among the disclaimers, but sometimes the death does.
+        died = days_after(if rng.below(8) == 0 { last_day } else { death }, rng.below(9) - 4)
+        corrected = model.corrected(died)
+        if model.earliest_entry() is some(earliest) and earliest < died {
+          expect estate.correct_death(died) fails :earlier_entry(dated) and dated == earliest
+        } else if names.any(name => corrected.has_misfit(name)) {
+          expect estate.correct_death(died) fails :misfit_part(name, _)
+            and corrected.has_misfit(name)
+        } else {
+          expect estate.correct_death(died) == corrected.last_day()
+          model = corrected
+          before.clear()  // Anyone may lose if a disclaimer becomes late.
+        }
+      }
       else => {
-        part = Part { heir, sixths: rng.below(8), dated: days_after(last_day, rng.below(7) - 4) }
+        dated = days_after(last_day, rng.below(7) - 4 + part_delay)
+        part = Part { heir, sixths: rng.below(8), dated }
         fraction = Fraction(u64(part.sixths), 6)
         if model.refusal(part) is some(reason) {
           expect estate.disclaim_part(heir, fraction, part.dated) fails refusal
@@ -250,7 +305,7 @@ test "the shares, standings and deadlines agree with the model after every entry
 
     after = estate.shares()
     expect after == model.shares()
-    expect estate.deadlines() == model.deadlines()
+    expect estate.died == model.death and estate.deadlines() == model.deadlines()
     for person in model.heirs {
       expect estate.standing(person.name) == model.standing(person.name)
     }

@@ -1,5 +1,5 @@
-// Runs several handlers for two estates through random days, entries, failures and wrong clocks,
-// and compares each run with a checklist that has a line for every reminder.
+// Runs several handlers for two estates through random days, entries, corrections, failures and
+// wrong clocks, and compares each run with a checklist that has a line for every reminder.
 
 import clock { FakeClock }
 import disclaimers { Deadline, Estate, Fraction, Gift, Heir, History, Reminder }
@@ -93,6 +93,7 @@ test "each run tries exactly the reminders that are owed" (seed: u64)
         0 => _ = estate.disclaim(heirs[rng.below(3)], today)
         1 => _ = estate.add_notice("{step}", today, :days(1 + some_days(6, edit rng)))
         2 => sent = json.decode<History>(json.encode(sent))
+        3 => _ = estate.correct_death(Date { year: 2026, month: 6, day: 7 + rng.below(7) })
         else => {}
       }
 
