@@ -118,10 +118,36 @@ fn check_many_parts() {
   }
 }
 
+// 45,000 children each disclaim in two late halves, which a correction makes timely, and another
+// late again. The first child also has 100,000 parts that stay late.
+fn check_corrections() {
+  children = List.filled_by(45_000, child => Heir { name: "{child}", parents: ["root"] })
+  var estate = estate_of([Heir { name: "root" }] + children)
+  estate.record_predeceased("root")
+  (died, deadline) = (estate.died, estate.disclaimer_deadline)
+  for days in 30..100_030 {
+    _ = estate.disclaim_part("0", Fraction(1, 7), days_after(deadline, days))
+  }
+
+  for child in children[1..] {
+    for days in [1, 2] {
+      _ = estate.disclaim_part(child.name, Fraction(1, 2), days_after(deadline, days))
+    }
+  }
+
+  _ = estate.correct_death(days_after(died, 10))
+  if estate.shares().size != 1 { panic("some timely parts weren't counted") }
+  _ = estate.correct_death(died)
+  if estate.shares().size != 45_000 { panic("some late parts were counted") }
+}
+
+fn days_after(date: Date, days: Int) -> Date { date.plus_days(days) else panic("it's before 9999") }
+
 fn main() {
   check_wide_family()
   check_deep_family()
   check_tiny_shares()
   check_partial_disclaimers()
   check_many_parts()
+  check_corrections()
 }
