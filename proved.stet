@@ -59,3 +59,20 @@ pub fn notice_changes_no_share(before: Estate, notice: Str, dated: Date, period:
   _ = after.add_notice(notice, dated, period) catch _ {}
   after.shares() == before.shares()
 }
+
+pub fn correction_carries_shares_over(before: Estate, died: Date) -> Bool {
+  claim if deadlines.disclaimer_deadline(died) is some(deadline)
+      and before.keeps_every_timing(deadline) {
+    result
+  }
+
+  var after = copy before
+  _ = after.correct_death(died) catch _ {}
+  prove if before.keeps_every_timing(after.disclaimer_deadline) {
+    after.shares() == before.shares()
+  } by {
+    estate.same_standings_give_same_shares(after, before)
+  }
+
+  after.shares() == before.shares()
+}

@@ -61,19 +61,26 @@ pub type Estate {
 }
   claim deadlines.is_months_after(@disclaimer_deadline, @died, 9)
   // Nothing is on record about a stranger, so an heir who is found later starts out eligible.
-  claim every name: Text { @family.has(name) or @known_standing(name) == :eligible }
+  claim every name: Text {
+    @family.has(name) or not (@predeceased.has(name) or @disclaimers.has(name) or @parts.has(name))
+  }
   // No late part is counted. Every timely one is, unless the heir is passed over without it.
   claim every heir: Text {
     if @parts.get(heir) is some(theirs) {
-      theirs.counted.all(part => part.dated <= @disclaimer_deadline)
-        and (theirs.uncounted.all(part => part.dated > @disclaimer_deadline)
-          or @is_passed_over(heir))
+      theirs.counts_none_after(@disclaimer_deadline)
+        and (theirs.counts_all_until(@disclaimer_deadline)
+          or @takes_nothing(heir, theirs, @disclaimer_deadline))
     }
+  }
+  // Nothing on record is dated before the death.
+  claim every dated: Date {
+    if @has_entry_dated(dated) { dated >= @died }
   }
   // No more than ten heirs are ever partly disclaimed.
   claim @partly_disclaimed.size <= 10
   claim every heir: Text {
-    @partly_disclaimed.has(heir) == (@known_standing(heir) is :partly_disclaimed(_))
+    @partly_disclaimed.has(heir)
+      == (@parts.get(heir) is some(theirs) and @takes_less(heir, theirs, @disclaimer_deadline))
   }
   // A gift's takers are positions in the family, and each always stands for the same person.
   claim every gift in @gifts {
@@ -93,6 +100,8 @@ pub type Estate {
   claim every method except [correct_death] { @died == old @died }
   claim every method except [add_heir] { identical(@family, old @family) }
   claim every method except [disclaim_part, correct_death] { identical(@parts, old @parts) }
+  claim every method except [record_predeceased] { identical(@predeceased, old @predeceased) }
+  claim every method except [disclaim, disclaim_part] { identical(@disclaimers, old @disclaimers) }
   claim every method except [add_notice] { identical(@windows, old @windows) }
   claim every method except [record_predeceased, disclaim, disclaim_part, correct_death] {
     every heir: Text { @known_standing(heir) == (old self).known_standing(heir) }
@@ -228,6 +237,12 @@ pub fn Estate.disclaim(edit self, heir: Str, dated: Date) -> Timing fails Refusa
     other == heir or @known_standing(other) == (old self).known_standing(other)
   }
 
+  // The earliest is kept even if it has no effect now, since a correction could give it one.
+  claim every anyone: Text {
+    had = (old @disclaimers).get(anyone)
+    @disclaimers.get(anyone) == if succeeds and anyone == heir { earlier(had, dated) } else { had }
+  }
+
   @check_may_disclaim(heir, dated)
   timing = @timing(dated)
   edit earliest = @disclaimers.get_or_insert(heir, dated)
@@ -293,8 +308,23 @@ pub fn Estate.disclaim_part(edit self, heir: Str, fraction: Fraction, dated: Dat
   }
 
   claim if succeeds and is_timely_part and not total.is_below_one() {
-    @parts_of(heir).counted.map(part => part.dated).max() is some(latest)
+    @parts_of(heir).completed_on() is some(latest)
       and @known_standing(heir) == (old self).standing_after(heir, latest)
+  }
+
+  // Every part is kept, even a late one.
+  claim if succeeds and given.is_below_one() {
+    every part: Part {
+      is_this_one = part.fraction == fraction and part.dated == dated
+      @times_entered(heir, part)
+        == (old self).times_entered(heir, part) + if is_this_one { 1 } else { 0 }
+    }
+  }
+
+  claim every anyone: Text {
+    whole = (old @disclaimers).get(anyone)
+    is_this_one = succeeds and anyone == heir and not given.is_below_one()
+    @disclaimers.get(anyone) == if is_this_one { earlier(whole, dated) } else { whole }
   }
 
   claim every other: Text {
@@ -316,6 +346,14 @@ pub fn Estate.disclaim_part(edit self, heir: Str, fraction: Fraction, dated: Dat
 
   var theirs = @parts_of(heir)
   theirs.add(Part { fraction, dated })
+  prove theirs.counts_none_after(@disclaimer_deadline)
+  prove if was is :disclaimed(whole) { @disclaimers.get(heir) == whole }
+  prove if @disclaimers.get(heir) is some(whole) and whole <= @disclaimer_deadline {
+    was == :disclaimed(whole)
+  }
+
+  prove if was is :disclaimed_late(late) { late > @disclaimer_deadline }
+  prove if theirs.completed_on() is some(latest) { latest <= @disclaimer_deadline }
   if theirs.completed_on() is not none {
     @partly_disclaimed.swap_remove(heir)
   } else if not @is_passed_over(heir) and not @partly_disclaimed.has(heir) {
@@ -323,7 +361,14 @@ pub fn Estate.disclaim_part(edit self, heir: Str, fraction: Fraction, dated: Dat
     @partly_disclaimed.add(heir)
   }
 
+  spec added = theirs
   @parts[heir] = theirs
+  prove identical(@parts_of(heir), added)
+  prove (added.completed_on() is none) == total.is_below_one()
+  prove if added.completed_on() is some(latest) {
+    @known_standing(heir) == (old self).standing_after(heir, latest)
+  }
+
   :timely
 }
 
@@ -359,20 +404,45 @@ pub fn Estate.add_notice(edit self, notice: Str, dated: Date, period: Period) ->
 // Corrects the date of death, and returns the new deadline for disclaimers. Those on record are
 // judged by it too, so one that's dated between the two deadlines becomes timely or late.
 pub fn Estate.correct_death(edit self, died: Date) -> Date fails Refusal {
+  spec was = old self
+  spec due = deadlines.disclaimer_deadline(died)
+  spec is_allowed = due is not none and every dated: Date {
+    if was.has_entry_dated(dated) { dated >= died }
+  }
+
+  claim if fails { identical(self, was) }
+  claim if succeeds {
+    @died == died and result == @disclaimer_deadline and due == result
+  }
+
+  claim if died == was.died { succeeds and identical(self, was) }
+
+  // If it's allowed, it's only ever refused because a disclaimer would become timely or late.
+  claim if not is_allowed { fails }
+  claim if is_allowed and due is some(deadline) and was.keeps_every_timing(deadline) { succeeds }
+
+  // Every part stays on record, and a standing only changes if a disclaimer's timing does.
+  claim every heir: Text {
+    every part: Part { @times_entered(heir, part) == was.times_entered(heir, part) }
+  }
+
+  claim every heir: Text {
+    if was.keeps_timing(heir, @disclaimer_deadline) {
+      @known_standing(heir) == was.known_standing(heir)
+    }
+  }
+
   deadline = deadlines.disclaimer_deadline(died) else fail Refusal.past_year_9999
   if @earliest_entry() is some(dated) and dated < died { fail Refusal.earlier_entry(dated) }
 
   if deadline != @disclaimer_deadline {
-    var recounted = Map<Text, Parts>(), partly_disclaimed = Set<Text>()
-    for heir, before in @parts {
-      theirs = before.recounted(@disclaimer_deadline, deadline)
-      standing = @standing_with(heir, theirs, deadline)
-      if standing is not :predeceased | :disclaimed(_) and theirs.misfit(deadline) is some(part) {
-        fail Refusal.misfit_part(heir, part.dated)
-      }
-
-      if standing is :partly_disclaimed(_) { partly_disclaimed.add(heir) }
-      recounted[heir] = theirs
+    recounted = @recounted_parts(deadline)
+    partly_disclaimed = @partly_disclaimed_with(recounted, deadline)
+    prove if @keeps_every_timing(deadline) {
+      partly_disclaimed.size <= @partly_disclaimed.size
+    } by {
+      prove every heir: Text { partly_disclaimed.has(heir) == @partly_disclaimed.has(heir) }
+      pigeonhole(partly_disclaimed.keys(), heir => heir, @partly_disclaimed.keys())
     }
 
     if partly_disclaimed.size > max_partly_disclaimed { fail Refusal.too_many_partly_disclaimed }
@@ -385,11 +455,90 @@ pub fn Estate.correct_death(edit self, died: Date) -> Date fails Refusal {
   deadline
 }
 
+// Returns everyone's parts as they'd count by this deadline. It fails if a timely one doesn't fit,
+// unless its heir takes nothing anyway.
+fn Estate.recounted_parts(self, deadline: Date) -> Map<Text, Parts> {
+  claim if @keeps_every_timing(deadline) { succeeds }
+  claim if succeeds {
+    every heir: Text {
+      if @parts.get(heir) is some(before) {
+        result.get(heir) is some(theirs)
+          and theirs.is_recount_of(before, @disclaimer_deadline, deadline)
+          and (theirs.counts_all_until(deadline) or @takes_nothing(heir, theirs, deadline))
+      } else {
+        not result.has(heir)
+      }
+    }
+  }
+
+  var recounted = Map<Text, Parts>()
+  for heir, before in @parts {
+    theirs = before.recounted(@disclaimer_deadline, deadline)
+    if theirs.misfit(deadline) is some(part) and not @takes_nothing(heir, theirs, deadline) {
+      fail Refusal.misfit_part(heir, part.dated)
+    }
+
+    recounted[heir] = theirs
+  }
+
+  recounted
+}
+
+fn Estate.partly_disclaimed_with(self, recounted: Map<Text, Parts>, deadline: Date) -> Set<Text> {
+  claim every heir: Text {
+    result.has(heir)
+      == (recounted.get(heir) is some(theirs) and @takes_less(heir, theirs, deadline))
+  }
+
+  var heirs = Set<Text>()
+  for heir, theirs in recounted {
+    if @takes_less(heir, theirs, deadline) { heirs.add(heir) }
+  }
+
+  heirs
+}
+
 // Returns the date of the earliest notice or disclaimer, even one that's late or overridden.
 fn Estate.earliest_entry(self) -> Date? {
+  claim if result is some(earliest) { @has_entry_dated(earliest) }
+  claim every dated: Date {
+    if @has_entry_dated(dated) { result is some(earliest) and earliest <= dated }
+  }
+
   notices = @windows.map((_, window) => window.opens)
-  entered = @parts.values().flat_map(theirs => theirs.entered())
-  (notices + @disclaimers.values() + entered.map(part => part.dated)).min()
+  first_parts = @parts.filter_map((_, theirs) => theirs.earliest_date())
+  (notices + @disclaimers.values() + first_parts).min()
+}
+
+spec fn Estate.has_entry_dated(self, dated: Date) -> Bool {
+  any name: Text {
+    @windows.get(name) is some(window) and window.opens == dated
+      or @has_disclaimer_dated(name, dated)
+  }
+}
+
+spec fn Estate.has_disclaimer_dated(self, heir: Str, dated: Date) -> Bool {
+  @disclaimers.get(heir) == dated
+    or @parts.get(heir) is some(theirs) and theirs.has_one_dated(dated)
+}
+
+spec fn Estate.times_entered(self, heir: Str, part: Part) -> Int {
+  if @parts.get(heir) is some(theirs) { theirs.times_entered(part) } else { 0 }
+}
+
+// True if none of this heir's disclaimers would become timely or late by that deadline.
+spec fn Estate.keeps_timing(self, heir: Str, deadline: Date) -> Bool {
+  (if @disclaimers.get(heir) is some(dated) {
+    (dated <= @disclaimer_deadline) == (dated <= deadline)
+  } else {
+    true
+  })
+    and not (@parts.get(heir) is some(theirs)
+      and theirs.has_one_between(@disclaimer_deadline, deadline))
+}
+
+pub spec fn Estate.keeps_every_timing(self, deadline: Date) -> Bool {
+  every heir: Text { @keeps_timing(heir, deadline) }
 }
 
 // Returns the close of each creditor window, and the deadline of each heir who hasn't died first or
@@ -525,6 +674,21 @@ pub proof fn parts_are_like_dying_first(
   )
 }
 
+pub proof fn same_standings_give_same_shares(one: Estate, other: Estate) {
+  require one.has_standings_of(other)
+  claim one.shares() == other.shares()
+
+  prove every heir: Text { one.interest(heir) == other.interest(heir) }
+  prove one.family.names().map(heir => one.interest(heir))
+    == other.family.names().map(heir => other.interest(heir))
+}
+
+pub spec fn Estate.has_standings_of(self, other: Estate) -> Bool {
+  identical(@family, other.family)
+    and identical(@gifts, other.gifts)
+    and every name: Text { @known_standing(name) == other.known_standing(name) }
+}
+
 spec fn Estate.differs_only_in(self, heir: Str, other: Estate) -> Bool {
   identical(@family, other.family) and identical(@gifts, other.gifts) and every name: Text {
     name == heir or @known_standing(name) == other.known_standing(name)
@@ -553,26 +717,51 @@ fn Estate.timing(self, dated: Date) -> Timing {
 }
 
 fn Estate.known_standing(self, heir: Str) -> Standing {
-  if @parts.get(heir) is some(theirs) { return @standing_with(heir, theirs, @disclaimer_deadline) }
+  claim (result is :partly_disclaimed(_)) == @partly_disclaimed.has(heir)
+
+  // However the deadline has moved, no late disclaimer is honored, and no timely one is ignored.
+  claim match result {
+    :predeceased => @predeceased.has(heir)
+    :disclaimed(dated) => dated <= @disclaimer_deadline
+    :partly_disclaimed(total) => @parts.get(heir) is some(theirs)
+      and ratios.of(total).equals(parts.sum_of(theirs.counted))
+      and theirs.counts_all_until(@disclaimer_deadline)
+    :eligible | :disclaimed_late(_) => every dated: Date {
+      if @has_disclaimer_dated(heir, dated) { dated > @disclaimer_deadline }
+    }
+  }
+
   if @predeceased.has(heir) { return :predeceased }
-  dated = @disclaimers.get(heir) else return :eligible
+  var earliest = @disclaimers.get(heir)
+  if @parts.get(heir) is some(theirs) {
+    if @takes_less(heir, theirs, @disclaimer_deadline) { return :partly_disclaimed(theirs.total) }
+    is_out = @takes_nothing(heir, theirs, @disclaimer_deadline)
+    earliest =
+      earlier(earliest, if is_out { theirs.completed_on() } else { theirs.first_set_aside() })
+  }
+
+  dated = earliest else return :eligible
   if @timing(dated) is :timely { :disclaimed(dated) } else { :disclaimed_late(dated) }
 }
 
-// The standing that an heir would have with these parts and this deadline.
-fn Estate.standing_with(self, heir: Str, theirs: Parts, deadline: Date) -> Standing {
-  if @predeceased.has(heir) { return :predeceased }
-  whole = @disclaimers.get(heir)
-  if earlier(whole, theirs.completed_on()) is some(dated) and dated <= deadline {
-    return :disclaimed(dated)
-  }
+// True if the heir would be passed over, with these parts and this deadline.
+fn Estate.takes_nothing(self, heir: Str, theirs: Parts, deadline: Date) -> Bool {
+  @predeceased.has(heir)
+    or @disclaimers.get(heir) is some(dated) and dated <= deadline
+    or fractions.compare_to_one(theirs.total) == 0
+}
 
-  if not theirs.counted.is_empty() { return :partly_disclaimed(theirs.total) }
-  late = earlier(whole, theirs.uncounted.map(part => part.dated).min())
-  :disclaimed_late(late else return :eligible)
+// True if the heir would be partly disclaimed, with these parts and this deadline.
+fn Estate.takes_less(self, heir: Str, theirs: Parts, deadline: Date) -> Bool {
+  not theirs.counted.is_empty() and not @takes_nothing(heir, theirs, deadline)
 }
 
 fn earlier(one: Date?, other: Date?) -> Date? {
+  claim result == one or result == other
+  claim every given in [one, other] {
+    if given is some(dated) { result is some(first) and first <= dated }
+  }
+
   if one is some(a) and other is some(b) and b < a { other } else { one else other }
 }
 

@@ -2,10 +2,10 @@
 
 import time { Date }
 import ./fractions { Fraction }
-import ./ratios
+import ./ratios { Ratio }
 import ./refusals { Refusal }
 
-pub data Part { fraction: Fraction, dated: Date }
+pub data Part { fraction: Fraction, dated: Date } where not fraction.numerator.is_zero()
 
 pub type Parts {
   pub readonly counted: List<Part>,
@@ -15,6 +15,13 @@ pub type Parts {
 }
   // Nobody disclaims more than they have.
   claim @total.numerator.value() <= @total.denominator.value()
+  claim ratios.of(@total).equals(sum_of(@counted))
+  claim @total.numerator.is_zero() == @counted.is_empty()
+
+pub spec fn sum_of(parts: [Part]) -> Ratio {
+  last = parts.last() else return ratios.zero()
+  sum_of(parts[..parts.size - 1]).plus(ratios.of(last.fraction))
+}
 
 pub fn Parts.new() -> Parts {
   claim ratios.of(result.total).is_zero()
@@ -33,12 +40,21 @@ pub fn Parts.add(edit self, part: Part) fails Refusal {
     ratios.of(@total).equals(sum) and @counted == old @counted + [part]
   }
 
+  claim if succeeds { ratios.of(old @total).is_below_one() }
   claim @uncounted == old @uncounted
 
   // It was probably entered twice.
   if @counts_one_dated(part.dated) { fail Refusal.duplicate_part(part.dated) }
   total = @total.plus(part.fraction)
   if fractions.compare_to_one(total) > 0 { fail Refusal.too_little_left(fractions.rest(@total)) }
+  proof ratios.add_to_equals(
+    ratios.of(total),
+    ratios.of(@total),
+    ratios.of(part.fraction),
+    sum_of(@counted),
+    ratios.of(part.fraction),
+  )
+  prove sum_of(@counted + [part]) == sum_of(@counted).plus(ratios.of(part.fraction))
   @total = total
   @counted.push(part)
 }
@@ -49,11 +65,23 @@ pub fn Parts.set_aside(edit self, part: Part) { @uncounted.push(part) }
 // Returns the same parts as they count once the deadline has moved. A timely one that `add` refuses
 // is set aside, for `misfit` to find. Those that already count go first, so none is pushed out.
 pub fn Parts.recounted(self, old_deadline: Date, deadline: Date) -> Parts {
-  entered = @entered()
+  claim result.is_recount_of(self, old_deadline, deadline)
+
+  entered = @counted + @uncounted
   if entered.all(part => (part.dated <= old_deadline) == (part.dated <= deadline)) { return self }
 
   var recounted = Parts()
-  for part in entered {
+  for at, part in entered {
+    invariant every one: Part {
+      recounted.times_entered(one) == entered[..at].count(other => other == one)
+    }
+
+    invariant every dated: Date {
+      recounted.has_one_dated(dated) == entered[..at].any(one => one.dated == dated)
+    }
+
+    invariant recounted.counts_none_after(deadline)
+
     if part.dated > deadline {
       recounted.set_aside(part)
     } else {
@@ -64,12 +92,60 @@ pub fn Parts.recounted(self, old_deadline: Date, deadline: Date) -> Parts {
   recounted
 }
 
+// True if no part is lost or made up, no late one is counted, and nothing changes without cause.
+pub spec fn Parts.is_recount_of(self, before: Parts, old_deadline: Date, deadline: Date) -> Bool {
+  (every part: Part { @times_entered(part) == before.times_entered(part) })
+    and (every dated: Date { @has_one_dated(dated) == before.has_one_dated(dated) })
+    and (@counts_none_after(deadline) or not before.counts_none_after(old_deadline))
+    and (identical(self, before) or before.has_one_between(old_deadline, deadline))
+}
+
+pub spec fn Parts.counts_none_after(self, deadline: Date) -> Bool {
+  every part in @counted { part.dated <= deadline }
+}
+
+pub spec fn Parts.counts_all_until(self, deadline: Date) -> Bool {
+  every part in @uncounted { part.dated > deadline }
+}
+
 // Returns a part that's timely but couldn't be counted, if there is one.
 pub fn Parts.misfit(self, deadline: Date) -> Part? {
+  claim (result is none) == @counts_all_until(deadline)
+
   @uncounted.first_where(part => part.dated <= deadline)
 }
 
-pub fn Parts.entered(self) -> List<Part> { @counted + @uncounted }
+pub fn Parts.first_set_aside(self) -> Date? {
+  claim (result is none) == @uncounted.is_empty()
+  claim if result is some(earliest) {
+    @uncounted.any(part => part.dated == earliest)
+      and @uncounted.all(part => part.dated >= earliest)
+  }
+
+  @uncounted.map(part => part.dated).min()
+}
+
+pub fn Parts.earliest_date(self) -> Date? {
+  claim if result is some(earliest) { @has_one_dated(earliest) }
+  claim every dated: Date {
+    if @has_one_dated(dated) { result is some(earliest) and earliest <= dated }
+  }
+
+  (@counted + @uncounted).map(part => part.dated).min()
+}
+
+pub spec fn Parts.has_one_dated(self, dated: Date) -> Bool {
+  @counted.any(part => part.dated == dated) or @uncounted.any(part => part.dated == dated)
+}
+
+pub spec fn Parts.times_entered(self, part: Part) -> Int {
+  @counted.count(other => other == part) + @uncounted.count(other => other == part)
+}
+
+// True if a part is timely by one of these deadlines, and late by the other.
+pub spec fn Parts.has_one_between(self, one: Date, other: Date) -> Bool {
+  any dated: Date { @has_one_dated(dated) and (dated <= one) != (dated <= other) }
+}
 
 pub fn Parts.counts_one_dated(self, dated: Date) -> Bool {
   @counted.any(part => part.dated == dated)
@@ -77,5 +153,10 @@ pub fn Parts.counts_one_dated(self, dated: Date) -> Bool {
 
 // Returns the latest counted part's date if they total 1, and otherwise none.
 pub fn Parts.completed_on(self) -> Date? {
+  claim (result is none) == ratios.of(@total).is_below_one()
+  claim if result is some(latest) {
+    @counted.any(part => part.dated == latest) and @counts_none_after(latest)
+  }
+
   if fractions.compare_to_one(@total) == 0 { @counted.map(part => part.dated).max() } else { none }
 }
