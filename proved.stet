@@ -24,6 +24,10 @@ pub fn late_part_changes_no_share(
 
   var after = copy before
   _ = after.disclaim_part(heir, fraction, dated) catch _ {}
+  prove if dated > before.disclaimer_deadline { after.shares() == before.shares() } by {
+    estate.same_interests_give_same_shares(after, before)
+  }
+
   after.shares() == before.shares()
 }
 
@@ -71,7 +75,7 @@ pub fn correction_carries_shares_over(before: Estate, died: Date) -> Bool {
   prove if before.keeps_every_timing(after.disclaimer_deadline) {
     after.shares() == before.shares()
   } by {
-    estate.same_standings_give_same_shares(after, before)
+    estate.same_interests_give_same_shares(after, before)
   }
 
   after.shares() == before.shares()

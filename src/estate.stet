@@ -198,6 +198,11 @@ pub fn Estate.add_heir(edit self, heir: Heir) fails Refusal {
   }
 
   @family.add(heir)
+  prove @family.has_parent(was.size()) by {
+    if heir.parents.first() is some(parent) {
+      family.parent_comes_first(@family, parent, was.size())
+    }
+  }
 }
 
 // Records that an heir died before the decedent.
@@ -674,19 +679,18 @@ pub proof fn parts_are_like_dying_first(
   )
 }
 
-pub proof fn same_standings_give_same_shares(one: Estate, other: Estate) {
-  require one.has_standings_of(other)
+pub proof fn same_interests_give_same_shares(one: Estate, other: Estate) {
+  require one.has_interests_of(other)
   claim one.shares() == other.shares()
 
-  prove every heir: Text { one.interest(heir) == other.interest(heir) }
   prove one.family.names().map(heir => one.interest(heir))
     == other.family.names().map(heir => other.interest(heir))
 }
 
-pub spec fn Estate.has_standings_of(self, other: Estate) -> Bool {
+pub spec fn Estate.has_interests_of(self, other: Estate) -> Bool {
   identical(@family, other.family)
     and identical(@gifts, other.gifts)
-    and every name: Text { @known_standing(name) == other.known_standing(name) }
+    and every name: Text { @interest(name) == other.interest(name) }
 }
 
 spec fn Estate.differs_only_in(self, heir: Str, other: Estate) -> Bool {
