@@ -58,6 +58,7 @@ demo/main.stet is a longer example, which `stet build demo/main.stet -o tmp/demo
 | `disclaim(heir, dated)` | Records a whole disclaimer, and returns `:timely` or `:late`. |
 | `disclaim_part(heir, fraction, dated)` | Records a disclaimer of a fraction of all that would come to the heir, and returns the same. |
 | `add_notice(notice, dated, period)` | Opens a creditor window of `:months(n)` or `:days(n)`. |
+| `correct_death(died)` | Corrects the date of death, and returns the new disclaimer deadline. |
 | `shares()` | Returns who takes what now. |
 | `deadlines()` | Lists, by date, each window's close and each undecided heir's deadline. |
 | `standing(heir)` | Says whether an heir is eligible, died first, disclaimed and when, or is partly disclaimed and by how much. |
@@ -75,7 +76,7 @@ among brothers and sisters, name them in one gift, or name their parent. What no
 to take is `:unclaimed`, and is listed last. NOTES.md has the finer rules.
 
 The package saves nothing. Keep your entries, and build the estate from them again when your program
-starts, or to correct a mistake.
+starts, or to correct a mistake in anything but the date of death.
 
 ## Disclaiming a part
 Suppose that once the estate above has been entered, Ann disclaims only a quarter:
@@ -104,6 +105,39 @@ of another of that heir's parts, or takes them above 1. There are two limits:
   `shares()` takes. Those who have disclaimed everything or died first don't count.
 - **An heir can't disclaim a sum of money, or one gift alone.** A part is always a fraction of
   everything that would come to them.
+
+## Correcting the date of death
+Suppose that the first example's estate has been entered, and the certificate gives another date:
+
+```stet
+_ = estate.disclaim("Ann", Date { year: 2026, month: 12, day: 1 })
+_ = estate.disclaim("Bo", Date { year: 2027, month: 2, day: 20 })
+
+deadline = estate.correct_death(Date { year: 2026, month: 5, day: 13 })
+Console.print("{deadline}")  // 2027-02-13
+Console.print("{estate.standing("Ann")}")  // disclaimed(2026-12-01)
+Console.print("{estate.standing("Bo")}")  // disclaimed_late(2027-02-20)
+```
+
+You can move the date either way, as often as you need, and there's nothing to enter again. Later
+entries go by the corrected date, and creditor windows don't move. Change the date in the entries
+that you keep, too.
+
+Standings and shares carry over, with one exception. **A disclaimer that's dated between the old
+deadline and the new one becomes late or timely,** as Bo's does here, and the shares follow. So look
+at `shares()` again afterward.
+
+A reminder only counts for the deadline that it gave. If the deadline moves, the heirs' reminders
+fall due afresh for the new one. If it comes out the same, none is repeated, and a creditor window's
+never are.
+
+A correction is refused, and changes nothing, for the first of these that applies:
+- The new deadline would fall after the year 9999.
+- A notice or a disclaimer, whole or part, is dated before the corrected date. The reason gives the
+  earliest such date.
+- An heir who could still take would have timely parts that share a date, or total more than 1. The
+  reason names the heir and the part. Enter the estate again, without the part that's mistaken.
+- More than ten heirs would be partly disclaimed.
 
 ## Reminders
 `register(name, days_before, handler)` stores a handler, which may use your ports to send mail or
@@ -174,6 +208,21 @@ These hold for every call that returns. They take the claims of Stet's own libra
   - a new heir whose name is taken, or who has an unknown parent or none
   - a notice whose name is taken, that's dated before the death, or whose window outlasts 9999
 
+**Corrections**
+- A correction gives the estate the corrected date, and the deadline that a new estate would have
+  with it. It keeps the heirs, the gifts, who died first, each creditor window, each part and each
+  heir's earliest whole disclaimer.
+- A refused correction changes nothing. Giving the date that the estate has is accepted, and changes
+  nothing.
+- A correction is refused if the deadline would outlast 9999, or a notice or a disclaimer is dated
+  before the corrected date. Otherwise it's accepted if no disclaimer would become timely or late.
+  Which of the rest are refused is only tested.
+- An heir's standing carries over unless one of their disclaimers becomes timely or late. If
+  nobody's does, the shares carry over.
+- After any corrections, an heir is passed over only if they died first or disclaimed everything by
+  the deadline as it now stands. Anyone else gives up exactly the total of their parts that are
+  dated by then, and has no timely whole disclaimer.
+
 **Shares**
 - Each share, and anything unclaimed, is exactly what the rules under "An estate" and "Disclaiming
   a part" give, for any family and gifts, and after any entries. src/succession.stet is those rules
@@ -211,12 +260,12 @@ These hold for every call that returns. They take the claims of Stet's own libra
 
 ## What's only tested
 - That the proved rule is the one that was meant: shares, standings and deadlines are compared with
-  a separate slow model after each of 40 random entries, parts among them, in families of up to ten.
-  That also checks that nobody loses by another heir's death or disclaimer, and that the order in
-  which parts were entered changes no share.
-- Which reason a refusal gives, whom it names, how much it says is left, and that fractions are in
-  lowest terms.
-- That recording a part repeats no reminder.
+  a separate slow model after each of 40 random entries, parts and corrections among them, in
+  families of up to ten. That also checks that nobody loses by another heir's death or disclaimer,
+  and that the order in which parts were entered changes no share.
+- Which reason a refusal gives, whom or what date it names, how much it says is left, and that
+  fractions are in lowest terms.
+- That recording a part repeats no reminder, and which reminders a correction repeats.
 - How standings and the other types print, and that a standing reads back from JSON and bytes.
   test/installed.sh checks those in a new program that has added the package. It also builds this
   page's examples there, and compares what they print with their comments, on a day when no reminder
@@ -233,4 +282,5 @@ These hold for every call that returns. They take the claims of Stet's own libra
   takes under a second if nobody is partly disclaimed. With ten who are, the shares of a family of
   100 with 100 gifts take under a second, and those of 45,000 people take 10 seconds or more. Long
   fractions are slower too: the family of 100 takes two seconds if its gifts have dozens of
-  unrelated denominators of 11 digits, and six seconds at 19 digits.
+  unrelated denominators of 11 digits, and six seconds at 19 digits. A correction that makes 90,000
+  parts timely takes under a second.
