@@ -129,7 +129,8 @@ at `shares()` again afterward.
 
 A reminder only counts for the deadline that it gave. If the deadline moves, the heirs' reminders
 fall due afresh for the new one. If it comes out the same, none is repeated, and a creditor window's
-never are.
+never are. **If you go back to a deadline that the estate had before, its reminders aren't sent
+again,** so tell the heirs yourself if they've been given another date since.
 
 A correction is refused, and changes nothing, for the first of these that applies:
 - The new deadline would fall after the year 9999.
@@ -175,7 +176,8 @@ before its date. So if a handler's only day is 1, and a wrong clock has it send 
 won't send again on the real day.
 
 ## What's proved
-These hold for every call that returns. They take the claims of Stet's own libraries as given.
+These hold for every call that returns. They take the claims of Stet's own libraries as given. An
+heir is *passed over* if they died first or disclaimed everything in time.
 
 **Dates**
 - The disclaimer deadline is the same day nine months after the death, or that month's last day. A
@@ -193,7 +195,8 @@ These hold for every call that returns. They take the claims of Stet's own libra
 - Every heir is named in a gift, or descends from someone who is.
 - A disclaimer, whole or part, is timely exactly when it's dated on or before the deadline. Of an
   heir's whole disclaimers, timely or late, the earliest counts, and only a timely one overrides
-  parts. A late part, or a fraction of 1, gives the standing that a whole disclaimer would.
+  parts. A late part, or a fraction of 1, gives the standing that a whole disclaimer of that date
+  would.
 - An heir's timely parts add up. Below 1, they're partly disclaimed by that total, unless they've
   disclaimed everything or died first. At 1, the parts count as a whole disclaimer on the latest
   one's date. No more than ten heirs are ever partly disclaimed.
@@ -208,6 +211,10 @@ These hold for every call that returns. They take the claims of Stet's own libra
   - a new heir whose name is taken, or who has an unknown parent or none
   - a notice whose name is taken, that's dated before the death, or whose window outlasts 9999
 
+The rules on parts have one gap. A correction may make parts timely that repeat a date or go above
+1, and ignore them if their heir ends up passed over. The totals, standings and refusals above leave
+those parts out, and which ones are ignored isn't proved.
+
 **Corrections**
 - A correction gives the estate the corrected date, and the deadline that a new estate would have
   with it. It keeps the heirs, the gifts, who died first, each creditor window, each part and each
@@ -215,21 +222,24 @@ These hold for every call that returns. They take the claims of Stet's own libra
 - A refused correction changes nothing. Giving the date that the estate has is accepted, and changes
   nothing.
 - A correction is refused if the deadline would outlast 9999, or a notice or a disclaimer is dated
-  before the corrected date. Otherwise it's accepted if no disclaimer would become timely or late.
-  Which of the rest are refused is only tested.
+  before the corrected date. Otherwise it's accepted, as long as no disclaimer would become timely
+  or late. If one would, whether it's accepted isn't proved, and can depend on the order in which
+  parts were entered (see REVIEWS.md).
 - An heir's standing carries over unless one of their disclaimers becomes timely or late. If
   nobody's does, the shares carry over.
-- After any corrections, an heir is passed over only if they died first or disclaimed everything by
-  the deadline as it now stands. Anyone else gives up exactly the total of their parts that are
-  dated by then, and has no timely whole disclaimer.
+- After any corrections, the shares go by the deadline as it now stands. No late disclaimer counts.
+  An heir with a timely whole disclaimer takes nothing, and one who isn't passed over gives up
+  exactly the total of their timely parts.
+
+It isn't proved that the same entries, made in a new estate with the corrected date, give the same
+estate. Some parts may be refused there (see REVIEWS.md).
 
 **Shares**
 - Each share, and anything unclaimed, is exactly what the rules under "An estate" and "Disclaiming
   a part" give, for any family and gifts, and after any entries. src/succession.stet is those rules
   as the proof reads them.
-- An heir takes something exactly when they're next in line, and haven't died first or disclaimed
-  everything in time. Next in line means named in a gift, or descended from someone who is, with
-  that ancestor and everyone in between passed over or partly disclaimed.
+- An heir takes something exactly when they're next in line and aren't passed over. They're next in
+  line if a gift names them, or if a parent who is next in line is passed over or partly disclaimed.
 - The shares, with anything unclaimed, add up to exactly 1.
 - A late disclaimer, whole or part, changes no share.
 - A timely whole disclaimer, or the part that brings an heir's total to 1, gives the same shares as
@@ -240,19 +250,24 @@ These hold for every call that returns. They take the claims of Stet's own libra
 **Reminders**
 - A run only attempts reminders for its estate's listed deadlines, and only if the clock has said
   that the deadline's day hasn't ended in the scheduler's time zone.
-- The cutoff that's worked out for an attempt is the very moment that day ends, for deadlines in the
-  years 1 to 9997. A handler is called only if the latest reading of the clock is before the cutoff.
-  That no other task runs after that reading, and that a handler is stopped at the cutoff, are only
-  tested.
+- An attempt's cutoff is the very moment that day ends, for deadlines in the years 1 to 9997. A
+  handler is called only if the latest reading of the clock is before the cutoff. That it starts
+  straight after that reading, and is stopped at the cutoff, are only tested.
 - `register` is refused exactly when the name is taken or there are no days. Otherwise it keeps the
   handler, with all of its days and its time limits, and changes no other.
-- Unless it's canceled, a run comes to every handler for every deadline. There it makes one attempt
-  exactly if the deadline hasn't passed, one of the handler's days has come, and its latest success
-  isn't dated from that day to tomorrow. Telling whether it's canceled is only tested.
+- Unless it's canceled, a run has a turn for each handler's name at each deadline. Telling whether
+  it's canceled is only tested.
+
+The next three are proved for one turn. **That a run gives each turn the right handler and your
+History, and doesn't otherwise change the History, is only tested.** So it isn't proved that a whole
+run sends every reminder that's due, or repeats none.
+- A turn makes one attempt if the reminder is due, and otherwise none. It's due from each of the
+  handler's days until the deadline passes, unless its latest success was on or after that day. A
+  success that's dated after tomorrow doesn't count.
 - A reminder names its estate and deadline, and its `days_left` is the true count from the day that
   its attempt began, in the scheduler's time zone. How it prints is only tested.
-- A success changes one entry of the History, and any other outcome changes none. That each handler
-  has entries of its own is only tested.
+- A success is recorded for just that estate, deadline and handler. Any other outcome leaves the
+  History as it was.
 
 ## What's checked on every call
 - That dividing by a greatest common divisor leaves no remainder. The big-number library doesn't
