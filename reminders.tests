@@ -1,4 +1,5 @@
 import clock { FakeClock }
+import json
 import sim
 import tzdata
 import ./src/helpers { date, describe_shares, estate_left_to, okafor, sample_estate }
@@ -167,9 +168,9 @@ test "a correction repeats the heirs' reminders only if it moves their deadline"
     _ = estate.correct_death(date("2026-05-13"))
     expect describe(scheduler.run_due(estate, edit sent)) == "sent sent sent sent"
 
-    // The first reminders gave this deadline, so they count again.
+    // The first reminders gave this deadline, but the heirs have been given another since.
     _ = estate.correct_death(date("2026-05-31"))
-    expect scheduler.run_due(estate, edit sent).is_empty()
+    expect describe(scheduler.run_due(estate, edit sent)) == "sent sent sent sent"
   })
 
   expect Mail.texts[5..] == [
@@ -177,7 +178,93 @@ test "a correction repeats the heirs' reminders only if it moves their deadline"
     "Okafor: Ann may disclaim until 2027-02-13 (12 days left)",
     "Okafor: Bo may disclaim until 2027-02-13 (12 days left)",
     "Okafor: Cal may disclaim until 2027-02-13 (12 days left)",
+    "Okafor: Sam may disclaim until 2027-02-28 (27 days left)",
+    "Okafor: Ann may disclaim until 2027-02-28 (27 days left)",
+    "Okafor: Bo may disclaim until 2027-02-28 (27 days left)",
+    "Okafor: Cal may disclaim until 2027-02-28 (27 days left)",
   ]
+}
+
+// Sam is the only heir. With the death on 2026-05-13, his deadline is 2027-02-13.
+fn lind(died: Str = "2026-05-13") -> Estate {
+  will = [Gift { share: Fraction(1, 1), takers: ["Sam"] }]
+  Estate("Lind", date(died), [Heir { name: "Sam" }], will)
+}
+
+// Runs one handler, whose day is 30, at 09:00 in Chicago. Returns what it sent.
+fn mailed_on(day: Str, estate: Estate, edit sent: History) -> List<Text> {
+  set_clock("{day}T09:00:00-06:00")
+  Mail.texts.clear()
+  with_scheduler(chicago(), (edit scheduler) => {
+    scheduler.register("mail", [30], mail)
+    _ = scheduler.run_due(estate, edit sent)
+  })
+
+  copy Mail.texts
+}
+
+test "an heir is given their date again once a wrong death is put back" {
+  var estate = lind(), sent = History()
+  is_entered_again = each(false, true)
+  for (died, day, text) in [
+    ("2026-05-13", "2027-02-01", "Lind: Sam may disclaim until 2027-02-13 (12 days left)"),
+    ("2026-05-31", "2027-02-07", "Lind: Sam may disclaim until 2027-02-28 (21 days left)"),
+    ("2026-05-13", "2027-02-08", "Lind: Sam may disclaim until 2027-02-13 (5 days left)"),
+  ] {
+    if is_entered_again { estate = lind(died) } else { _ = estate.correct_death(date(died)) }
+    expect mailed_on(day, estate, edit sent) == [text]
+  }
+
+  expect mailed_on("2027-02-09", estate, edit sent).is_empty()
+}
+
+test "a saved history knows which of one day's reminders came last" {
+  var estate = lind(), sent = History()
+  for (died, text) in [
+    ("2026-05-13", "Lind: Sam may disclaim until 2027-02-13 (12 days left)"),
+    ("2026-05-31", "Lind: Sam may disclaim until 2027-02-28 (27 days left)"),
+    ("2026-05-13", "Lind: Sam may disclaim until 2027-02-13 (12 days left)"),
+  ] {
+    _ = estate.correct_death(date(died))
+    expect mailed_on("2027-02-01", estate, edit sent) == [text]
+    sent = json.decode<History>(json.encode(sent))
+  }
+
+  expect mailed_on("2027-02-01", estate, edit sent).is_empty()
+}
+
+test "a handler that failed to give the wrong date doesn't repeat the right one" {
+  var estate = lind(), sent = History()
+  with_scheduler(chicago(), (edit scheduler) => {
+    scheduler.register("calendar", [30], mail)
+    scheduler.register("mail", [30], mail)
+    set_clock("2027-02-01T09:00:00-06:00")
+    expect describe(scheduler.run_due(estate, edit sent)) == "sent sent"
+
+    _ = estate.correct_death(date("2026-05-31"))
+    set_clock("2027-02-07T09:00:00-06:00")
+    Mail.send.answer_next(:down)
+    expect describe(scheduler.run_due(estate, edit sent)) == "failed sent"
+
+    _ = estate.correct_death(date("2026-05-13"))
+    set_clock("2027-02-08T09:00:00-06:00")
+    expect scheduler.run_due(estate, edit sent).map(attempt => attempt.handler) == ["mail"]
+  })
+}
+
+const history_with_two_dates = `{"last_sent":[[{"estate":"Lind","deadline":{"subject":{"disclaimer":"Sam"},"date":"2027-02-13"},"handler":"mail"},"2027-02-01"],[{"estate":"Lind","deadline":{"subject":{"disclaimer":"Sam"},"date":"2027-02-28"},"handler":"mail"},"2027-02-07"]]}`
+
+// Loads that History, with its second reminder sent on `second_day`, and runs on 2027-02-08.
+fn mailed_after_loading(second_day: Str, died: Str) -> Text {
+  var sent = json.decode<History>(history_with_two_dates.replace("2027-02-07", second_day))
+  mailed_on("2027-02-08", lind(died), edit sent).join(", ")
+}
+
+test mailed_after_loading {
+  "2027-02-07", "2026-05-13" => "Lind: Sam may disclaim until 2027-02-13 (5 days left)"
+  "2027-02-07", "2026-05-31" => ""
+  "2027-02-01", "2026-05-13" => "Lind: Sam may disclaim until 2027-02-13 (5 days left)"
+  "2027-02-01", "2026-05-31" => "Lind: Sam may disclaim until 2027-02-28 (20 days left)"
 }
 
 test "reminders stop if the corrected deadline has passed, and resume if it hasn't" {
