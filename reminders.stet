@@ -147,8 +147,15 @@ fn Registration.run_if_due(self, series: Series, time_zone: Zone, edit sent: His
   }
 
   claim if not (result is some(attempt) and attempt.outcome is :sent) { identical(sent, old sent) }
+
+  // A success ends those that gave this heir or window another date, and touches nothing else.
   claim every other: Series {
-    other == series or history.sent_on(sent, other) == history.sent_on(old sent, other)
+    is_replaced = result is some(attempt)
+      and attempt.outcome is :sent
+      and history.have_same_topic(other, series)
+    other == series
+      or history.sent_on(sent, other)
+        == if is_replaced { none } else { history.sent_on(old sent, other) }
   }
 
   // The handler is tried exactly when it's due, and a success isn't repeated that day.

@@ -18,6 +18,19 @@ pub fn History.new() -> History { History { last_sent: Map() } }
 // The day that the clock showed at the latest success.
 pub spec fn sent_on(history: History, series: Series) -> Date? { history.last_sent.get(series) }
 
+// True if both are one handler's reminders about the same heir or window, whatever dates they give.
+pub spec fn have_same_topic(one: Series, other: Series) -> Bool {
+  one.estate == other.estate
+    and one.deadline.subject == other.deadline.subject
+    and one.handler == other.handler
+}
+
+// Whatever was sent or loaded, only one date counts as given.
+pub proof fn one_date_counts(history: History, one: Series, other: Series) {
+  require have_same_topic(one, other) and one != other
+  claim sent_on(history, one) is none or sent_on(history, other) is none
+}
+
 spec fn was_sent_between(history: History, series: Series, first_day: Int, last_day: Int) -> Bool {
   sent_on(history, series) is some(sent) and first_day <= sent.day_number() <= last_day
 }
@@ -60,7 +73,9 @@ pub fn is_due(history: History, series: Series, days_before: [Size], today: Date
 pub fn record_sent(edit history: History, take series: Series, today: Date) {
   claim sent_on(history, old series) == today
   claim every other: Series {
-    other == old series or sent_on(history, other) == sent_on(old history, other)
+    other == old series
+      or sent_on(history, other)
+        == if have_same_topic(other, old series) { none } else { sent_on(old history, other) }
   }
 
   history.last_sent[series] = today

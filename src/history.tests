@@ -38,3 +38,49 @@ test "a saved history still knows what was sent" {
   expect is_due(history, Series { ..sample_series(), handler: "calendar" }, [7], today)
   expect json.decode<History>("\{}") fails json.Error { .. }
 }
+
+type Choice = Int where 0 <= it <= 2
+
+// A success as earlier versions saved it, drawn from so few values that many coincide.
+data OldSuccess {
+  is_other_estate: Bool,
+  is_window: Bool,
+  handler: Choice,
+  deadline: Choice,
+  day: Choice,
+}
+
+fn OldSuccess.series(self) -> Series {
+  Series {
+    estate: if @is_other_estate { "Lind" } else { "Okafor" },
+    deadline: Deadline {
+      subject: if @is_window { :creditor_window("Ann") } else { :disclaimer("Ann") },
+      date: Date { year: 2027, month: 3, day: 20 + @deadline },
+    },
+    handler: "{@handler}",
+  }
+}
+
+fn OldSuccess.sent(self) -> Date { Date { year: 2027, month: 3, day: 1 + @day } }
+
+data OldHistory is Json { last_sent: Map<Series, Date> }
+
+test "of the dates in a saved history, only one that was sent after all the others counts" (
+  drawn: List<OldSuccess>,
+) {
+  successes = Map.of(drawn, success => (success.series(), success)).values()
+  saved = OldHistory { last_sent: Map.of(successes, success => (success.series(), success.sent())) }
+  loaded = json.decode<History>(json.encode(saved))
+  reloaded = json.decode<History>(json.encode(loaded))
+
+  for success in successes {
+    rivals = successes.filter(
+      other => other != success
+        and OldSuccess { ..other, deadline: success.deadline, day: success.day } == success
+    )
+    counts = rivals.all(other => other.day < success.day)
+    for history in [loaded, reloaded] {
+      expect is_due(history, success.series(), [30], date("2027-03-04")) == not counts
+    }
+  }
+}

@@ -62,11 +62,11 @@ fn Checklist.is_ticked(self, line: Line, today: Date) -> Bool {
   @ticks.get(line) is some(dated) and dated.day_number() <= today.day_number() + 1
 }
 
-// A success replaces that handler's earlier ticks for the same deadline.
+// A success replaces that handler's earlier ticks for the same heir or window, whatever their date.
 fn Checklist.tick(edit self, call: Call, days_before: [Size], today: Date) {
   @ticks.retain(
-    (line, _) => (line.estate, line.deadline, line.handler)
-      != (call.reminder.estate, call.reminder.deadline, call.handler)
+    (line, _) => (line.estate, line.deadline.subject, line.handler)
+      != (call.reminder.estate, call.reminder.deadline.subject, call.handler)
   )
   for line in lines_reached(call.reminder, call.handler, days_before) { @ticks[line] = today }
 }
@@ -94,6 +94,7 @@ test "each run tries exactly the reminders that are owed" (seed: u64)
         1 => _ = estate.add_notice("{step}", today, :days(1 + some_days(6, edit rng)))
         2 => sent = json.decode<History>(json.encode(sent))
         3 => _ = estate.correct_death(Date { year: 2026, month: 6, day: 7 + rng.below(7) })
+        4 => if rng.below(3) == 0 { estate = new_estate(copy estate.name) }
         else => {}
       }
 
