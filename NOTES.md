@@ -25,8 +25,9 @@
    machine's sleep is only noticed at the next `check_every`, which is one second by default. A
    handler that wakes with less than that left to wait still sends, even days after its deadline.
 7. A reminder that fails is tried again while there's time, and one that succeeded isn't repeated.
-   The exception is that a success doesn't count while it's dated more than one day after today, in
-   the scheduler's time zone, since a repeat costs less than a miss. The next success replaces it.
+   The exceptions are rule 19, and that a success doesn't count while it's dated more than one day
+   after today, in the scheduler's time zone, since a repeat costs less than a miss. The next
+   success replaces it.
 8. A share that's passed over goes to the heir's descendants, or else to the other takers.
 9. A notice changes no share, and neither a notice nor a new heir changes anyone's standing.
 10. A handler that never answers holds up the others for no more than its `max_wait` each time, and
@@ -48,6 +49,8 @@
     death. Rules 2, 3 and 13 go by that deadline, whenever the disclaimer was entered.
 17. A correction never moves a creditor window.
 18. A refused correction changes nothing.
+19. A reminder that's due is only held back as already sent if that handler's latest success for
+    that heir or window gave the deadline as it now stands.
 
 ## Other rules
 - Each notice gives its own period, in months or days. There's no default.
@@ -94,8 +97,6 @@
 - Parts that don't fit are no bar to a correction if their heir died first or has disclaimed
   everything in time without them. They then count toward nothing. Parts that already counted are
   fitted first.
-- A reminder only counts for the deadline that it gave. If a correction brings back an earlier
-  deadline, the reminders that were sent for it count again, and aren't repeated.
 - An estate's name is all that tells it apart in a History.
 - `max_wait` is five minutes by default, and is for each attempt. So a server that's stuck costs an
   hour for every twelve reminders, and on a deadline's day that can use up the time that's left.

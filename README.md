@@ -129,8 +129,8 @@ at `shares()` again afterward.
 
 A reminder only counts for the deadline that it gave. If the deadline moves, the heirs' reminders
 fall due afresh for the new one. If it comes out the same, none is repeated, and a creditor window's
-never are. **If you go back to a deadline that the estate had before, its reminders aren't sent
-again,** so tell the heirs yourself if they've been given another date since.
+never are. If you go back to an earlier deadline, a handler sends it again only to those whom it has
+given another date since.
 
 A correction is refused, and changes nothing, for the first of these that applies:
 - The new deadline would fall after the year 9999.
@@ -167,6 +167,11 @@ Save the History after each call. If the program stops before that, or a handler
 sent something, the reminder goes out again. An estate's name is all that tells it apart in a
 History, so put the docket number in it, as in "Okafor 2026-P-0417". If two have the same name,
 one's reminder can be taken for the other's, and never sent.
+
+Once a handler succeeds with a new date for an heir or a creditor window, its earlier successes for
+them stop counting. That also goes for an estate that's entered again under the same name. A failed
+attempt changes nothing. A History that an earlier version saved may hold several dates for one heir
+or window and handler. Only the one that was sent on the latest day counts, and on a tie none does.
 
 A run on a clock that's wrongly ahead dates its successes in the future. A success doesn't count
 while it's dated more than one day after today, in the scheduler's time zone, so reminders resume
@@ -262,12 +267,12 @@ The next three are proved for one turn. **That a run gives each turn the right h
 History, and doesn't otherwise change the History, is only tested.** So it isn't proved that a whole
 run sends every reminder that's due, or repeats none.
 - A turn makes one attempt if the reminder is due, and otherwise none. It's due from each of the
-  handler's days until the deadline passes, unless its latest success was on or after that day. A
-  success that's dated after tomorrow doesn't count.
+  handler's days until the deadline passes, unless the handler's latest success for that heir or
+  window gave this deadline, on or after that day. One that's dated after tomorrow doesn't count.
 - A reminder names its estate and deadline, and its `days_left` is the true count from the day that
   its attempt began, in the scheduler's time zone. How it prints is only tested.
-- A success is recorded for just that estate, deadline and handler. Any other outcome leaves the
-  History as it was.
+- A success takes the place of that handler's earlier ones for the same estate and heir or window,
+  and touches no other. Any other outcome leaves the History as it was.
 
 ## What's checked on every call
 - That dividing by a greatest common divisor leaves no remainder. The big-number library doesn't
@@ -281,6 +286,7 @@ run sends every reminder that's due, or repeats none.
 - Which reason a refusal gives, whom or what date it names, how much it says is left, and that
   fractions are in lowest terms.
 - That recording a part repeats no reminder, and which reminders a correction repeats.
+- Which successes count in a History that has been loaded, including one with several dates.
 - How standings and the other types print, and that a standing reads back from JSON and bytes.
   test/installed.sh checks those in a new program that has added the package. It also builds this
   page's examples there, and compares what they print with their comments, on a day when no reminder

@@ -109,6 +109,7 @@ pub fn Scheduler.run_due(self, estate: Estate, edit sent: History) -> List<Attem
   claim never uses Registration.call_before except [Registration.run_isolated]
   claim never uses Registration.call_handler except [Registration.call_before]
 
+  history.restore(edit sent)
   var attempts = List<Attempt>()
   for deadline in estate.deadlines() {
     for registration in @registrations {

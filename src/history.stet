@@ -2,21 +2,58 @@
 
 import json { Json }
 import time { Date }
-import ./deadlines { Deadline }
+import ./deadlines { Deadline, Subject }
 
 // Names one handler's reminders about one deadline.
 pub data Series { estate: Text, deadline: Deadline, handler: Text }
 
+// Names one handler's reminders about one heir or window, whatever dates they give.
+data Topic { estate: Text, subject: Subject, handler: Text }
+
+fn Series.topic(self) -> Topic {
+  Topic { estate: @estate, subject: @deadline.subject, handler: @handler }
+}
+
 // Save this between runs of the program, or each run will repeat the latest reminders. One History
 // can serve many estates, as long as their names differ.
-pub type History { last_sent: Map<Series, Date> }
+pub type History {
+  last_sent: Map<Series, Date>,
+  // The date that each topic's latest success gave. No other success counts.
+  last_given: Map<Topic, Date> = Map(),
+}
 
-pub History is Json { is_saved = true }
+// Reading this through a StandIn would stop the build of every importer that has accepted its saved
+// types, so `restore` does that work instead.
+pub History is Json {
+  is_saved = true
+  skip last_given
+}
 
 pub fn History.new() -> History { History { last_sent: Map() } }
 
-// The day that the clock showed at the latest success.
-pub spec fn sent_on(history: History, series: Series) -> Date? { history.last_sent.get(series) }
+// Works out what counts in a History that has just been loaded, and leaves any other alone. Earlier
+// versions saved several dates for a topic. Only one that was sent after all the others is kept.
+pub fn restore(edit history: History) {
+  if history.last_given.size == history.last_sent.size { return }
+
+  var by_topic = Map<Topic, List<(Series, Date)>>()
+  for series, sent in history.last_sent {
+    by_topic.get_or_insert(series.topic(), []).push((series, sent))
+  }
+
+  history = History()
+  for _, successes in by_topic {
+    (series, latest) = successes.max_by(((_, sent)) => sent) else panic("each topic has a success")
+    is_tie = successes.count(((_, sent)) => sent == latest) > 1
+    if not is_tie { record_sent(edit history, series, latest) }
+  }
+}
+
+// The day that the clock showed at the latest success, or none if that gave another date.
+pub spec fn sent_on(history: History, series: Series) -> Date? {
+  if history.last_given.get(series.topic()) != series.deadline.date { return none }
+  history.last_sent.get(series)
+}
 
 // True if both are one handler's reminders about the same heir or window, whatever dates they give.
 pub spec fn have_same_topic(one: Series, other: Series) -> Bool {
@@ -61,7 +98,8 @@ pub fn is_due(history: History, series: Series, days_before: [Size], today: Date
     })
 
   if today > series.deadline.date { return false }
-  last_sent = history.last_sent.get(series)
+  was_given = history.last_given.get(series.topic()) == series.deadline.date
+  last_sent = if was_given { history.last_sent.get(series) } else { none }
   tomorrow = today.day_number() + 1
   days_before.any(lead => {
     due_day = series.deadline.date.day_number() - lead
@@ -78,5 +116,14 @@ pub fn record_sent(edit history: History, take series: Series, today: Date) {
         == if have_same_topic(other, old series) { none } else { sent_on(old history, other) }
   }
 
+  topic = series.topic()
+  if history.last_given.get(topic) is some(date) and date != series.deadline.date {
+    _ = history.last_sent.swap_remove(Series {
+      ..series,
+      deadline: Deadline { ..series.deadline, date },
+    })
+  }
+
+  history.last_given[topic] = series.deadline.date
   history.last_sent[series] = today
 }

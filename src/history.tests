@@ -28,13 +28,34 @@ test days_sent {
   [1 << 56], "2027-01-01"  => "2027-01-01"
 }
 
+fn load(saved: Str) -> History {
+  var history = json.decode<History>(saved)
+  restore(edit history)
+  history
+}
+
+test "a history is saved as it always was, with just the date that was given last" {
+  var history = History()
+  for deadline in ["2027-03-31", "2027-03-13"] {
+    series = Series {
+      ..sample_series(),
+      deadline: Deadline { subject: :disclaimer("Ann"), date: date(deadline) },
+    }
+
+    record_sent(edit history, series, date("2027-03-01"))
+  }
+
+  expect json.encode(history)
+    == `{"last_sent":[[{"estate":"Okafor","deadline":{"subject":{"disclaimer":"Ann"},"date":"2027-03-13"},"handler":"email"},"2027-03-01"]]}`
+}
+
 test "a saved history still knows what was sent" {
   var history = History()
   today = date("2027-03-24")
   record_sent(edit history, sample_series(), today)
 
   saved = json.encode(history)
-  expect not is_due(json.decode<History>(saved), sample_series(), [7], today)
+  expect not is_due(load(saved), sample_series(), [7], today)
   expect is_due(history, Series { ..sample_series(), handler: "calendar" }, [7], today)
   expect json.decode<History>("\{}") fails json.Error { .. }
 }
@@ -70,8 +91,8 @@ test "of the dates in a saved history, only one that was sent after all the othe
 ) {
   successes = Map.of(drawn, success => (success.series(), success)).values()
   saved = OldHistory { last_sent: Map.of(successes, success => (success.series(), success.sent())) }
-  loaded = json.decode<History>(json.encode(saved))
-  reloaded = json.decode<History>(json.encode(loaded))
+  loaded = load(json.encode(saved))
+  reloaded = load(json.encode(loaded))
 
   for success in successes {
     rivals = successes.filter(

@@ -1,6 +1,7 @@
 // Runs families far larger than any real one through the built package.
 
 import disclaimers { Estate, Fraction, Gift, Heir, History }
+import json
 import time { Date }
 import zone { Zone }
 
@@ -33,6 +34,14 @@ fn check_wide_family() {
     scheduler.register("nothing", [365], _ => {})
     if scheduler.run_due(estate, edit sent).size != 45_150 { panic("a reminder was missed") }
     if not scheduler.run_due(estate, edit sent).is_empty() { panic("a reminder was repeated") }
+
+    died = estate.died
+    for corrected in [days_after(died, -10), died] {
+      sent = json.decode<History>(json.encode(sent))
+      if not scheduler.run_due(estate, edit sent).is_empty() { panic("a success was forgotten") }
+      _ = estate.correct_death(corrected)
+      if scheduler.run_due(estate, edit sent).size != 45_150 { panic("a date wasn't given") }
+    }
   })
 }
 
