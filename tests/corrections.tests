@@ -1,7 +1,7 @@
 // Correcting the date of death, as a caller sees it. Each estate starts with the death on
 // 2026-05-31, and the deadline on 2027-02-28.
 
-import disclaimers { Estate, Fraction }
+import disclaimers { Denominator, Estate, Fraction }
 import /src/helpers { date, describe_shares, estate_left_to, okafor }
 
 fn expect_same(estate: Estate, before: Estate) {
@@ -19,6 +19,10 @@ fn expect_refused(before: Estate, died: Str, reason: Str) {
 
 fn too_early(dated: Str) -> Text {
   "a notice or a disclaimer is dated {dated}, which is before the corrected date of death"
+}
+
+fn misfit(heir: Str, dated: Str) -> Text {
+  "{heir}'s part of {dated} would be timely, but repeats a date or takes their total above 1"
 }
 
 test "a correction moves the heirs' deadline, and no window" {
@@ -133,15 +137,11 @@ test "a correction is refused if it would make timely a part that doesn't fit" {
   (dated, sixths) = each(("2027-03-02", 1), ("2027-03-01", 5))
   _ = estate.disclaim_part("Ann", Fraction(u64(sixths), 6), date(dated))
   _ = estate.disclaim_part("Ann", Fraction(1, 3), date("2027-03-02"))
-  expect_refused(
-    estate,
-    "2026-06-02",
-    "Ann's part of 2027-03-02 would be timely, but repeats a date or takes their total above 1",
-  )
+  expect_refused(estate, "2026-06-02", misfit("Ann", "2027-03-02"))
   expect estate.correct_death(date("2026-06-01")) == date("2027-03-01")
 }
 
-test "a part that doesn't fit is no bar if its heir takes nothing anyway" {
+test "a part that doesn't fit is a bar even if its heir takes nothing anyway" {
   var estate = okafor()
   for _ in 0..2 {
     _ = estate.disclaim_part("Ann", Fraction(2, 3), date("2027-03-01"))
@@ -155,9 +155,54 @@ test "a part that doesn't fit is no bar if its heir takes nothing anyway" {
     }
   }
 
-  before = copy estate
-  _ = estate.correct_death(date("2026-06-03"))
-  expect estate.standing("Ann") == before.standing("Ann") and estate.shares() == before.shares()
+  expect_refused(estate, "2026-06-03", misfit("Ann", "2027-03-01"))
+}
+
+// Okafor, with three parts of Ann's, in each of their six orders. Each is one over its number.
+fn okafor_with_any_order_of(parts: [(Denominator, Str); 3]) -> Estate {
+  var estate = okafor()
+  for i in each([0, 1, 2], [0, 2, 1], [1, 0, 2], [1, 2, 0], [2, 0, 1], [2, 1, 0]) {
+    (denominator, dated) = parts[i]
+    _ = estate.disclaim_part("Ann", Fraction(1, denominator), date(dated))
+  }
+
+  estate
+}
+
+test "parts that would total 5/4 are refused in any order, and after another correction" {
+  var estate = okafor_with_any_order_of([(2, "2026-12-01"), (2, "2027-03-03"), (4, "2027-03-01")])
+  expect_refused(estate, "2026-06-03", misfit("Ann", "2027-03-03"))
+  expect describe_shares(estate) == "Sam 1/3, Ann 1/6, Bo 1/3, Cal 1/6"
+
+  _ = estate.correct_death(date("2026-06-01"))
+  expect describe_shares(estate) == "Sam 1/3, Ann 1/12, Bo 1/3, Cal 1/4"
+  expect_refused(estate, "2026-06-03", misfit("Ann", "2027-03-03"))
+}
+
+test "three late halves give the same standing in any order" {
+  var estate = okafor_with_any_order_of([(2, "2027-03-01"), (2, "2027-03-02"), (2, "2027-03-03")])
+  expect_refused(estate, "2026-06-03", misfit("Ann", "2027-03-03"))
+  _ = estate.correct_death(date("2026-06-02"))
+  expect estate.standing("Ann") == :disclaimed(date("2027-03-02"))
+  _ = estate.correct_death(date("2026-05-31"))
+  expect estate.standing("Ann") == :disclaimed_late(date("2027-03-01"))
+}
+
+test "a part that was entered twice is a bar, though a whole disclaimer or a death overrides it" {
+  var estate = okafor_with_any_order_of([(4, "2027-03-01"), (4, "2027-03-01"), (1, "2027-03-02")])
+  expect_refused(estate, "2026-06-03", misfit("Ann", "2027-03-01"))
+  estate.record_predeceased("Ann")
+  expect_refused(estate, "2026-06-03", misfit("Ann", "2027-03-01"))
+}
+
+test "a refusal names the first heir as listed whose parts don't fit" {
+  var estate = okafor()
+  for (heir, dated) in [("Cal", "2027-03-01"), ("Sam", "2027-03-03"), ("Ann", "2027-03-02")] {
+    for _ in 0..2 { _ = estate.disclaim_part(heir, Fraction(1, 4), date(dated)) }
+  }
+
+  expect_refused(estate, "2026-06-03", misfit("Sam", "2027-03-03"))
+  expect_refused(estate, "2026-06-02", misfit("Ann", "2027-03-02"))
 }
 
 test "a correction can't leave more than ten heirs partly disclaimed" {
