@@ -64,12 +64,11 @@ pub type Estate {
   claim every name: Text {
     @family.has(name) or not (@predeceased.has(name) or @disclaimers.has(name) or @parts.has(name))
   }
-  // No late part is counted. Every timely one is, unless the heir is passed over without it.
+  // No late part is counted, and every timely one is.
   claim every heir: Text {
     if @parts.get(heir) is some(theirs) {
       theirs.counts_none_after(@disclaimer_deadline)
-        and (theirs.counts_all_until(@disclaimer_deadline)
-          or @takes_nothing(heir, theirs, @disclaimer_deadline))
+        and theirs.counts_all_until(@disclaimer_deadline)
     }
   }
   // Nothing on record is dated before the death.

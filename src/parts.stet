@@ -17,6 +17,11 @@ pub type Parts {
   claim @total.numerator.value() <= @total.denominator.value()
   claim ratios.of(@total).equals(sum_of(@counted))
   claim @total.numerator.is_zero() == @counted.is_empty()
+  claim have_own_dates(@counted)
+
+pub spec fn have_own_dates(parts: [Part]) -> Bool {
+  every part in parts { parts.count(other => other.dated == part.dated) == 1 }
+}
 
 pub spec fn sum_of(parts: [Part]) -> Ratio {
   last = parts.last() else return ratios.zero()

@@ -33,35 +33,24 @@ fn Model.last_day(self) -> Date {
   Date { year, month, day: min(@death.day, time.days_in_month(year, month)) }
 }
 
-// Leaves out any that don't fit, which only a correction can bring about.
 fn Model.timely_parts(self, heir: Str) -> List<Part> {
-  var kept = List<Part>()
-  for part in @parts.filter(part => part.heir == heir and part.dated <= @last_day()) {
-    is_repeat = kept.any(other => other.dated == part.dated)
-    if not is_repeat and kept.sum(other => other.sixths) + part.sixths <= 6 { kept.push(part) }
-  }
-
-  kept
-}
-
-// Puts the parts that count now ahead of the rest.
-fn Model.corrected(self, death: Date) -> Model {
-  var counting = names.flat_map(name => @timely_parts(name)), rest = copy @parts
-  for part in counting {
-    _ = rest.remove(rest.find(part) else panic("it came from there"))
-  }
-
-  Model { ..self, death, parts: counting + rest }
+  @parts.filter(part => part.heir == heir and part.dated <= @last_day())
 }
 
 fn Model.earliest_entry(self) -> Date? {
   (@notices + @disclaimers.map(((_, dated)) => dated) + @parts.map(part => part.dated)).min()
 }
 
-// True if the heir could still take, and one of their timely parts would be ignored.
-fn Model.has_misfit(self, heir: Str) -> Bool {
-  timely = @parts.count(part => part.heir == heir and part.dated <= @last_day())
-  not @is_out(heir) and @timely_parts(heir).size < timely
+// Returns the first day that has two of the heir's timely parts, or by which they total more
+// than 1.
+fn Model.first_misfit(self, heir: Str) -> Refusal? {
+  timely = @timely_parts(heir)
+  dates = timely.map(part => part.dated).filter(dated => {
+    timely.count(part => part.dated == dated) > 1
+      or timely.filter(part => part.dated <= dated).sum(part => part.sixths) > 6
+  })
+
+  :misfit_part(heir, try dates.min())
 }
 
 fn Model.sixths_disclaimed(self, heir: Str) -> Int { @timely_parts(heir).sum(part => part.sixths) }
@@ -272,12 +261,11 @@ test "the shares, standings and deadlines agree with the model after every entry
       6 => {
         // The deadline mostly moves among the disclaimers, but sometimes the death does.
         died = days_after(if rng.below(8) == 0 { last_day } else { death }, rng.below(9) - 4)
-        corrected = model.corrected(died)
+        corrected = Model { ..model, death: died }
         if model.earliest_entry() is some(earliest) and earliest < died {
           expect estate.correct_death(died) fails :earlier_entry(dated) and dated == earliest
-        } else if names.any(name => corrected.has_misfit(name)) {
-          expect estate.correct_death(died) fails :misfit_part(name, _)
-            and corrected.has_misfit(name)
+        } else if names.filter_map(name => corrected.first_misfit(name)).first() is some(reason) {
+          expect estate.correct_death(died) fails refusal and refusal == reason
         } else {
           expect estate.correct_death(died) == corrected.last_day()
           model = corrected
