@@ -1,17 +1,7 @@
 # Notes
 
 ## Open questions
-- **Should a correction of the death change a standing when the deadline moves across a
-  disclaimer?** The ticket says that standings and shares carry over as they are. But with the death
-  moved from 2026-05-31 to 2026-05-13, a disclaimer dated 2027-02-20 would then be after its
-  deadline and still move a share, against rule 2. The other way, a timely one would move none,
-  against rules 3 and 13. So those disclaimers are judged by the new deadline, and all else carries
-  over.
-- **What should happen to late parts that a correction makes timely, if they don't fit?** Late parts
-  aren't checked against each other, so they may share a date or total more than 1. A correction may
-  also leave more than ten heirs partly disclaimed. The ticket lists no such refusals, but picking
-  which parts to ignore would break rule 13, so the correction is refused. The estate then has to be
-  entered again, since no part can be withdrawn.
+None.
 
 ## What must always hold
 1. An heir's deadline is the same day nine months after the death, or the last day of that month if
@@ -51,6 +41,8 @@
 18. A refused correction changes nothing.
 19. A reminder that's due is only held back as already sent if that handler's latest success for
     that heir or window gave the deadline as it now stands.
+20. Whether a correction is accepted, and the standings and shares after it, depend only on the
+    entries on record and the corrected date, never on their order or on earlier corrections.
 
 ## Other rules
 - Each notice gives its own period, in months or days. There's no default.
@@ -94,9 +86,6 @@
   that's dated before the corrected death; an heir's timely parts that share a date or go above 1;
   and more than ten heirs partly disclaimed. Every disclaimer that was accepted is on record for
   this, even one that's late or overridden.
-- Parts that don't fit are no bar to a correction if their heir died first or has disclaimed
-  everything in time without them. They then count toward nothing. Parts that already counted are
-  fitted first.
 - An estate's name is all that tells it apart in a History.
 - `max_wait` is five minutes by default, and is for each attempt. So a server that's stuck costs an
   hour for every twelve reminders, and on a deadline's day that can use up the time that's left.

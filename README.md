@@ -136,8 +136,9 @@ A correction is refused, and changes nothing, for the first of these that applie
 - The new deadline would fall after the year 9999.
 - A notice or a disclaimer, whole or part, is dated before the corrected date. The reason gives the
   earliest such date.
-- An heir who could still take would have timely parts that share a date, or total more than 1. The
-  reason names the heir and the part. Enter the estate again, without the part that's mistaken.
+- An heir would have timely parts that share a date, or total more than 1, even if that heir died
+  first or disclaimed everything. The reason names the first such heir as listed and, taking their
+  parts by date, the first that doesn't fit. Enter the estate again, without the mistaken part.
 - More than ten heirs would be partly disclaimed.
 
 ## Reminders
@@ -216,10 +217,6 @@ heir is *passed over* if they died first or disclaimed everything in time.
   - a new heir whose name is taken, or who has an unknown parent or none
   - a notice whose name is taken, that's dated before the death, or whose window outlasts 9999
 
-The rules on parts have one gap. A correction may make parts timely that repeat a date or go above
-1, and ignore them if their heir ends up passed over. The totals, standings and refusals above leave
-those parts out, and which ones are ignored isn't proved.
-
 **Corrections**
 - A correction gives the estate the corrected date, and the deadline that a new estate would have
   with it. It keeps the heirs, the gifts, who died first, each creditor window, each part and each
@@ -228,11 +225,11 @@ those parts out, and which ones are ignored isn't proved.
   nothing.
 - A correction is refused if the deadline would outlast 9999, or a notice or a disclaimer is dated
   before the corrected date. Otherwise it's accepted, as long as no disclaimer would become timely
-  or late. If one would, whether it's accepted isn't proved, and can depend on the order in which
-  parts were entered (see REVIEWS.md).
+  or late. If one would, whether it's accepted isn't proved.
 - An heir's standing carries over unless one of their disclaimers becomes timely or late. If
   nobody's does, the shares carry over.
-- After any corrections, the shares go by the deadline as it now stands. No late disclaimer counts.
+- After any corrections, every timely part counts, and an heir's timely parts never share a date or
+  total more than 1. The shares go by the deadline as it now stands. No late disclaimer counts.
   An heir with a timely whole disclaimer takes nothing, and one who isn't passed over gives up
   exactly the total of their timely parts.
 
@@ -283,6 +280,8 @@ run sends every reminder that's due, or repeats none.
   a separate slow model after each of 40 random entries, parts and corrections among them, in
   families of up to ten. That also checks that nobody loses by another heir's death or disclaimer,
   and that the order in which parts were entered changes no share.
+- That a correction gives the same answer, standings and shares whatever the order of entry, and
+  whatever corrections came before.
 - Which reason a refusal gives, whom or what date it names, how much it says is left, and that
   fractions are in lowest terms.
 - That recording a part repeats no reminder, and which reminders a correction repeats.

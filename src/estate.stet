@@ -66,10 +66,7 @@ pub type Estate {
   }
   // No late part is counted, and every timely one is.
   claim every heir: Text {
-    if @parts.get(heir) is some(theirs) {
-      theirs.counts_none_after(@disclaimer_deadline)
-        and theirs.counts_all_until(@disclaimer_deadline)
-    }
+    if @parts.get(heir) is some(theirs) { theirs.go_by(@disclaimer_deadline) }
   }
   // Nothing on record is dated before the death.
   claim every dated: Date {
@@ -459,16 +456,14 @@ pub fn Estate.correct_death(edit self, died: Date) -> Date fails Refusal {
   deadline
 }
 
-// Returns everyone's parts as they'd count by this deadline. It fails if a timely one doesn't fit,
-// unless its heir takes nothing anyway.
+// Returns everyone's parts as they'd count by this deadline. It fails for the first heir, as
+// they're listed, whose timely parts don't fit.
 fn Estate.recounted_parts(self, deadline: Date) -> Map<Text, Parts> {
   claim if @keeps_every_timing(deadline) { succeeds }
   claim if succeeds {
     every heir: Text {
       if @parts.get(heir) is some(before) {
-        result.get(heir) is some(theirs)
-          and theirs.is_recount_of(before, @disclaimer_deadline, deadline)
-          and (theirs.counts_all_until(deadline) or @takes_nothing(heir, theirs, deadline))
+        result.get(heir) is some(theirs) and theirs.is_recount_of(before, deadline)
       } else {
         not result.has(heir)
       }
@@ -476,13 +471,19 @@ fn Estate.recounted_parts(self, deadline: Date) -> Map<Text, Parts> {
   }
 
   var recounted = Map<Text, Parts>()
-  for heir, before in @parts {
-    theirs = before.recounted(@disclaimer_deadline, deadline)
-    if theirs.misfit(deadline) is some(part) and not @takes_nothing(heir, theirs, deadline) {
-      fail Refusal.misfit_part(heir, part.dated)
+  heirs = @family.names()
+  for at, heir in heirs {
+    invariant every name: Text {
+      if heirs[..at].has(name) and @parts.get(name) is some(before) {
+        recounted.get(name) is some(theirs) and theirs.is_recount_of(before, deadline)
+      } else {
+        not recounted.has(name)
+      }
     }
 
-    recounted[heir] = theirs
+    theirs = @parts.get(heir) else continue
+    prove if @keeps_timing(heir, deadline) { theirs.go_by(deadline) }
+    recounted[heir] = theirs.recounted(heir, deadline)
   }
 
   recounted

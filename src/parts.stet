@@ -64,45 +64,54 @@ pub fn Parts.add(edit self, part: Part) fails Refusal {
   @counted.push(part)
 }
 
-// Keeps a part on record without counting it.
+// Keeps a late part on record without counting it.
 pub fn Parts.set_aside(edit self, part: Part) { @uncounted.push(part) }
 
-// Returns the same parts as they count once the deadline has moved. A timely one that `add` refuses
-// is set aside, for `misfit` to find. Those that already count go first, so none is pushed out.
-pub fn Parts.recounted(self, old_deadline: Date, deadline: Date) -> Parts {
-  claim result.is_recount_of(self, old_deadline, deadline)
+// Returns the same parts as they count by another deadline. It takes them in order of date, and
+// fails at the first timely one that doesn't fit.
+pub fn Parts.recounted(self, heir: Str, deadline: Date) -> Parts fails Refusal {
+  claim if succeeds { result.is_recount_of(self, deadline) }
+  claim if @go_by(deadline) { succeeds }
 
-  entered = @counted + @uncounted
-  if entered.all(part => (part.dated <= old_deadline) == (part.dated <= deadline)) { return self }
+  if @counted.all(part => part.dated <= deadline)
+      and @uncounted.all(part => part.dated > deadline) {
+    return self
+  }
 
+  by_date = (@counted + @uncounted).sorted_by(part => part.dated)
   var recounted = Parts()
-  for at, part in entered {
+  for at, part in by_date {
     invariant every one: Part {
-      recounted.times_entered(one) == entered[..at].count(other => other == one)
+      recounted.times_entered(one) == by_date[..at].count(other => other == one)
     }
 
     invariant every dated: Date {
-      recounted.has_one_dated(dated) == entered[..at].any(one => one.dated == dated)
+      recounted.has_one_dated(dated) == by_date[..at].any(one => one.dated == dated)
     }
 
-    invariant recounted.counts_none_after(deadline)
+    invariant recounted.go_by(deadline)
 
     if part.dated > deadline {
       recounted.set_aside(part)
     } else {
-      recounted.add(part) catch _ { recounted.set_aside(part) }
+      recounted.add(part) catch _ { fail Refusal.misfit_part(heir, part.dated) }
     }
   }
 
   recounted
 }
 
-// True if no part is lost or made up, no late one is counted, and nothing changes without cause.
-pub spec fn Parts.is_recount_of(self, before: Parts, old_deadline: Date, deadline: Date) -> Bool {
+// True if no part is lost or made up, the timely ones count, and nothing changes without cause.
+pub spec fn Parts.is_recount_of(self, before: Parts, deadline: Date) -> Bool {
   (every part: Part { @times_entered(part) == before.times_entered(part) })
     and (every dated: Date { @has_one_dated(dated) == before.has_one_dated(dated) })
-    and (@counts_none_after(deadline) or not before.counts_none_after(old_deadline))
-    and (identical(self, before) or before.has_one_between(old_deadline, deadline))
+    and @go_by(deadline)
+    and (identical(self, before) or not before.go_by(deadline))
+}
+
+// True if just the parts that are timely by this deadline are counted.
+pub spec fn Parts.go_by(self, deadline: Date) -> Bool {
+  @counts_none_after(deadline) and @counts_all_until(deadline)
 }
 
 pub spec fn Parts.counts_none_after(self, deadline: Date) -> Bool {
@@ -111,13 +120,6 @@ pub spec fn Parts.counts_none_after(self, deadline: Date) -> Bool {
 
 pub spec fn Parts.counts_all_until(self, deadline: Date) -> Bool {
   every part in @uncounted { part.dated > deadline }
-}
-
-// Returns a part that's timely but couldn't be counted, if there is one.
-pub fn Parts.misfit(self, deadline: Date) -> Part? {
-  claim (result is none) == @counts_all_until(deadline)
-
-  @uncounted.first_where(part => part.dated <= deadline)
 }
 
 pub fn Parts.first_set_aside(self) -> Date? {

@@ -40,22 +40,19 @@ test "a part counts again when the deadline moves back to its day" {
   parts.add(first)
   parts.add(second)
 
-  shortened = parts.recounted(date("2027-02-28"), date("2027-02-27"))
+  shortened = parts.recounted("Ann", date("2027-02-27"))
   expect shortened.counted == [first] and shortened.uncounted == [second]
   expect shortened.total == Fraction(1, 4) and shortened.completed_on() is none
-  expect shortened.misfit(date("2027-02-27")) is none
-  expect shortened.recounted(date("2027-02-27"), date("2027-02-28")) == parts
+  expect shortened.recounted("Ann", date("2027-02-28")) == parts
 }
 
 test "a part that becomes timely is a misfit if it repeats a date or goes above 1" {
   (timely, late) = (part(1, 2, "2026-07-01"), part(1, 4, "2027-03-01"))
   misfit = each(part(1, 8, "2027-03-01"), part(1, 3, "2027-03-03"))
   var parts = Parts()
-  parts.set_aside(late)
-  parts.set_aside(misfit)
+  for entered in each([late, misfit], [misfit, late]) { parts.set_aside(entered) }
   parts.add(timely)
 
-  extended = parts.recounted(date("2027-02-28"), date("2027-03-03"))
-  expect extended.counted == [timely, late] and extended.total == Fraction(3, 4)
-  expect extended.misfit(date("2027-03-03")) == misfit
+  expect parts.recounted("Ann", date("2027-03-03")) fails :misfit_part("Ann", dated)
+    and dated == misfit.dated
 }
