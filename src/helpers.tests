@@ -51,3 +51,9 @@ pub fn estate_left_to(takers: List<Text>) -> Estate {
 pub fn describe_shares(estate: Estate) -> Text {
   estate.shares().map(share => "{share.taker} {share.fraction}").join(", ")
 }
+
+// Returns the date of death, these heirs' standings, the deadlines and the shares.
+pub fn describe_estate(estate: Estate, heirs: [Text]) -> Text {
+  standings = heirs.map(heir => estate.standing(heir) catch _ { panic("{heir} isn't an heir") })
+  "{estate.died}: {standings}, {estate.deadlines()}, {describe_shares(estate)}"
+}

@@ -4,7 +4,7 @@
 import disclaimers { Estate, Fraction }
 import random
 import time { Date }
-import /src/helpers { describe_shares, estate_left_to }
+import /src/helpers { describe_estate, estate_left_to }
 
 const heirs: List<Text> = List.filled_by(12, i => "{i + 1}")
 
@@ -41,16 +41,11 @@ fn some_death(edit rng: random.Rng) -> Date {
   Date { year: 2026, month: 5, day: 31 }.plus_days(rng.below(5)) else panic("it's in 2026")
 }
 
-fn describe(estate: Estate) -> Text {
-  standings = heirs.map(heir => estate.standing(heir) catch _ { panic("they're all heirs") })
-  "{estate.died}: {standings}, {estate.deadlines()}, {describe_shares(estate)}"
-}
-
 // Returns the reason for a refusal, or else all that the corrected estate shows.
 fn after_correcting(before: Estate, died: Date) -> Text {
   var estate = copy before
   _ = estate.correct_death(died) catch refusal { return "{refusal}" }
-  describe(estate)
+  describe_estate(estate, heirs)
 }
 
 test "a correction ignores the order of entry, and earlier corrections" (seed: u64) {
