@@ -43,6 +43,8 @@ None.
     that heir or window gave the deadline as it now stands.
 20. Whether a correction is accepted, and the standings and shares after it, depend only on the
     entries on record and the corrected date, never on their order or on earlier corrections.
+21. Building an estate again in the way that README.md gives refuses no entry, and restores the same
+    estate.
 
 ## Other rules
 - Each notice gives its own period, in months or days. There's no default.

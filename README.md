@@ -75,11 +75,48 @@ parent, then the rest of the same gift, and then the other gifts in proportion. 
 among brothers and sisters, name them in one gift, or name their parent. What nobody at all is left
 to take is `:unclaimed`, and is listed last. NOTES.md has the finer rules.
 
-The package saves nothing. Keep your entries, and build the estate from them again when your program
-starts, or to correct a mistake in anything but the date of death.
+## Building an estate again
+The package saves nothing. Keep what you first gave `Estate(…)`, and each later entry that was
+accepted, in order. When your program starts, make them all again in that order, which always
+restores the same estate.
+
+**Keep a correction of the death as one more entry, made in its turn, and leave the first date as it
+was.** Each entry is checked against the deadline of its time, so one that was accepted as late may
+be refused in an estate that starts with the corrected date.
+
+```stet
+import firm/disclaimers { Estate, Fraction, Gift, Heir }
+import time { Date }
+
+// Add a case for each other kind of entry that you make.
+type Entry = part(Text, Fraction, Date) | correction(Date)
+
+fn main() {
+  first_date = Date { year: 2026, month: 5, day: 31 }
+  kept: List<Entry> = [
+    :part("Sam", Fraction(1, 2), Date { year: 2027, month: 3, day: 1 }),
+    :correction(Date { year: 2026, month: 6, day: 3 }),
+  ]
+
+  will = [Gift { share: Fraction(1, 1), takers: ["Sam"] }]
+  var estate = Estate("Lind", first_date, [Heir { name: "Sam" }], will)
+  for entry in kept {
+    match entry {
+      :part(heir, fraction, dated) => _ = estate.disclaim_part(heir, fraction, dated)
+      :correction(died) => _ = estate.correct_death(died)
+    }
+  }
+
+  Console.print("{estate.disclaimer_deadline}")  // 2027-03-03
+  Console.print("{estate.standing("Sam")}")  // partly_disclaimed(1/2)
+}
+```
+
+To mend a mistake in anything but the date of death, change or drop that entry, and build the estate
+again. The entries after it are checked afresh, so one may then be refused.
 
 ## Disclaiming a part
-Suppose that once the estate above has been entered, Ann disclaims only a quarter:
+Suppose that once the first example's estate has been entered, Ann disclaims only a quarter:
 
 ```stet
 timing = estate.disclaim_part("Ann", Fraction(1, 4), Date { year: 2026, month: 12, day: 1 })
@@ -120,8 +157,8 @@ Console.print("{estate.standing("Bo")}")  // disclaimed_late(2027-02-20)
 ```
 
 You can move the date either way, as often as you need, and there's nothing to enter again. Later
-entries go by the corrected date, and creditor windows don't move. Change the date in the entries
-that you keep, too.
+entries go by the corrected date, and creditor windows don't move. Add the correction to the end
+of the entries that you keep, as "Building an estate again" says.
 
 Standings and shares carry over, with one exception. **A disclaimer that's dated between the old
 deadline and the new one becomes late or timely,** as Bo's does here, and the shares follow. So look
@@ -233,9 +270,6 @@ heir is *passed over* if they died first or disclaimed everything in time.
   An heir with a timely whole disclaimer takes nothing, and one who isn't passed over gives up
   exactly the total of their timely parts.
 
-It isn't proved that the same entries, made in a new estate with the corrected date, give the same
-estate. Some parts may be refused there (see REVIEWS.md).
-
 **Shares**
 - Each share, and anything unclaimed, is exactly what the rules under "An estate" and "Disclaiming
   a part" give, for any family and gifts, and after any entries. src/succession.stet is those rules
@@ -282,6 +316,7 @@ run sends every reminder that's due, or repeats none.
   and that the order in which parts were entered changes no share.
 - That a correction gives the same answer, standings and shares whatever the order of entry, and
   whatever corrections came before.
+- That making the kept entries and corrections again, in order, restores the same estate.
 - Which reason a refusal gives, whom or what date it names, how much it says is left, and that
   fractions are in lowest terms.
 - That recording a part repeats no reminder, and which reminders a correction repeats.

@@ -1,9 +1,9 @@
 // Keeps an estate's entries, and builds it from them again in the way that README.md gives.
 
-import disclaimers { Estate, Fraction, Gift, Heir }
+import disclaimers { Estate, Fraction, Heir }
 import random
 import time { Date }
-import /src/helpers { date, describe_estate, describe_shares }
+import /src/helpers { date, describe_estate, describe_shares, estate_left_to }
 
 const heirs: List<Text> = List.filled_by(12, i => "{i + 1}")
 
@@ -27,17 +27,16 @@ fn make(edit estate: Estate, entry: Entry) {
 }
 
 // What a program keeps of an estate in which twelve heirs share one gift.
-data Kept { died: Date = Date { year: 2026, month: 5, day: 31 }, entries: List<Entry> = [] }
+data Kept { entries: List<Entry> = [] }
 
 // Makes an entry, and keeps it if it's accepted.
 fn Kept.enter(edit self, edit estate: Estate, entry: Entry) {
   make(edit estate, entry)
-  if entry is :correction(died) { @died = died } else { @entries.push(entry) }
+  @entries.push(entry)
 }
 
 fn Kept.build(self) -> Estate {
-  will = [Gift { share: Fraction(1, 1), takers: heirs }]
-  var estate = Estate("Okafor", @died, heirs.map(name => Heir { name }), will)
+  var estate = estate_left_to(heirs)
   for entry in @entries { make(edit estate, entry) }
   estate
 }
