@@ -25,6 +25,8 @@ table Fault         | outcome: Str {
   ignores_cancel    | "the handler panicked"
   computes          | "the handler ran past its max_wait of 1s"
   computes_in_tasks | "the handler ran past its max_wait of 1s"
+  waits_shielded    | "the handler ran past its max_wait of 1s"
+  computes_shielded | "the handler ran past its max_wait of 1s"
 }
 
 fn misbehave(fault: Fault, reminder: Reminder) {
@@ -36,6 +38,8 @@ fn misbehave(fault: Fault, reminder: Reminder) {
     :ignores_cancel => keep_doing(() => _ = tasks.sleep(1s))
     :computes => keep_doing(() => {})
     :computes_in_tasks => tasks.each_index(2, _ => keep_doing(() => {}))
+    :waits_shielded => tasks.uncanceled(forever, () => _ = tasks.sleep(30s))
+    :computes_shielded => tasks.uncanceled(forever, () => keep_doing(() => {}))
   }
 }
 
