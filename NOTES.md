@@ -11,9 +11,15 @@ None.
    they had died first.
 4. The shares, with anything unclaimed, are exact fractions, and always add up to the whole estate.
 5. Nothing goes to someone who died first or disclaimed everything in time.
-6. No reminder runs after its deadline has passed, not even as a retry. The limit is that a
-   machine's sleep is only noticed at the next `check_every`, which is one second by default. A
-   handler that wakes with less than that left to wait still sends, even days after its deadline.
+6. No reminder runs after its deadline has passed, not even as a retry, or from a wait that's
+   shielded from a cancel. There are three limits:
+   - A machine's sleep is only noticed at the next `check_every`, which is one second by default. A
+     handler that wakes with less than that left to wait still sends, even days after its deadline.
+   - A handler is stopped where it waits, within a millisecond or two on a machine that isn't busy.
+     One that's computing can go on for ten seconds more, or in a shield for its `max_wait` and ten
+     seconds. To avoid that, do long work before the run.
+   - The `cleanup` clause of a value that a handler holds runs even after a stop. It can wait for
+     five seconds, or for as long as it asks of `tasks.uncanceled`. So never send from one.
 7. A reminder that fails is tried again while there's time, and one that succeeded isn't repeated.
    The exceptions are rule 19, and that a success doesn't count while it's dated more than one day
    after today, in the scheduler's time zone, since a repeat costs less than a miss. The next
@@ -21,9 +27,9 @@ None.
 8. A share that's passed over goes to the heir's descendants, or else to the other takers.
 9. A notice changes no share, and neither a notice nor a new heir changes anyone's standing.
 10. A handler that never answers holds up the others for no more than its `max_wait` each time, and
-    ten seconds more if it doesn't stop when it's told to. The limit is an endless loop in a shared
-    value's `edit self` method or an `atomic` block, or a call that blocks the whole thread. Those
-    can't be stopped.
+    ten seconds more if it doesn't stop when it's told to, even if it shields its waits. Rule 6's
+    last two limits can add to that. An endless loop in a shared value's `edit self` method or an
+    `atomic` block can't be stopped at all, and nor can a call that blocks the whole thread.
 11. However one handler ends, by failing, hanging or panicking, every other reminder that's due
     still has its turn while there's time. Rule 10's limit applies here too, and a panic in such a
     method or block ends the program.
@@ -96,6 +102,7 @@ None.
   were registered.
 - An attempt that midnight or a cancel cuts short is `:interrupted`, even if its handler then fails
   or panics. A handler that runs past its `max_wait` and then panics is reported as having panicked.
+- A handler that succeeds with none of its waits cut short is `:sent`, even if it ran past a limit.
 - A log shows a standing in full, with no quotes, though Stet cuts a long record that holds one.
 - A fraction that's read from JSON or bytes may have any number of digits, and is put in lowest
   terms. One whose denominator is 0 is refused.

@@ -195,6 +195,21 @@ time, pass `max_wait` to `register`. One that's still computing ten seconds afte
 endless loop, is stopped. A call that blocks the whole thread, such as a read from a stuck disk,
 can't be, and nor can a loop in a shared value's `edit self` method or an `atomic` block.
 
+A handler that shields its waits, with `tasks.uncanceled` or `as_cleanup`, is stopped by force at
+midnight, within a millisecond or two unless the machine is busy, and is interrupted too. After its
+`max_wait`, or if the run is canceled, it has 4.5 more seconds, but never past midnight. If it
+finishes in that time, it's reported as sent. To let handlers finish before a shutdown, put
+`tasks.uncanceled` around `run_due`. Stopping one takes a panic, so "a handler didn't stop when it
+was told to" goes to standard error, and a test of such a handler needs `sim.allow_panics`.
+
+**Two things can still outlast midnight or `max_wait`:**
+- **A value's `cleanup` clause.** Stet runs it after the handler is stopped, from its start, and lets
+  it wait for five seconds, or for as long as it asks of `tasks.uncanceled`. So use one to undo
+  things, and never to send.
+- **Computing without a wait.** It can go on for ten seconds past the limit, or inside a shield for
+  up to its `max_wait` and ten seconds. If the handler then succeeds, it's reported as sent. So do
+  long work before the run.
+
 A handler that panics has failed too, with the error "the handler panicked", and the run carries on.
 The panic's own message and line go to standard error. Running out of stack or memory is contained
 in the same way. **Two kinds of panic can't be contained, and still end the program:** one in an
@@ -331,8 +346,8 @@ run sends every reminder that's due, or repeats none.
 - That a handler which panics fails, that one which hangs or loops fails after its `max_wait`, and
   that the others then have their turn.
 - That a handler which is still waiting at midnight has its waits canceled, to the millisecond, even
-  on a day when the clocks change, and within a second if the machine was asleep. Work that doesn't
-  wait can go on for ten seconds more, and what another server has received can't be called back.
+  on a day when the clocks change, and within a second if the machine was asleep. That one which
+  shields its waits is stopped then too. What another server has received can't be called back.
 - Size: a family of 45,000 people in three generations, or of 2,000 people in 1,000 generations,
   takes under a second if nobody is partly disclaimed. With ten who are, the shares of a family of
   100 with 100 gifts take under a second, and those of 45,000 people take 10 seconds or more. Long

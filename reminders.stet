@@ -8,6 +8,7 @@ import tasks
 import time { Date }
 import zone { Zone }
 import ./src/history { Series }
+import ./src/watchdog
 
 // `days_left` is 0 on the day of the deadline.
 pub data Reminder { estate: Text, deadline: Deadline, days_left: Size }
@@ -104,7 +105,8 @@ pub fn Scheduler.run_due(self, estate: Estate, edit sent: History) -> List<Attem
   }
 
   // No call of a handler goes around the checks on the time, or runs outside a task of its own.
-  claim never uses Registration.outcome_before except [Registration.run_within]
+  claim never uses Registration.run_watched except [Registration.run_within]
+  claim never uses Registration.outcome_before except [Registration.run_watched]
   claim never uses Registration.run_isolated except [Registration.outcome_before]
   claim never uses Registration.call_before except [Registration.run_isolated]
   claim never uses Registration.call_handler except [Registration.call_before]
@@ -183,15 +185,29 @@ fn Registration.run_if_due(self, series: Series, time_zone: Zone, edit sent: His
 // The limit keeps a handler that started in time from waiting until it's too late, and sending
 // then.
 fn Registration.run_within(self, reminder: Reminder, started: Moment, limit: Duration) -> Outcome {
-  claim before Registration.outcome_before(_, given, until) {
+  claim before Registration.run_watched(_, given, until) {
     given == reminder and until == started + limit
   }
 
   end = started + limit
-  (outcome, _) =
-    tasks.race(() => @outcome_before(reminder, end), () => watch_clock_until(end, @check_every))
+  (outcome, _) = tasks.race(
+    () => @run_watched(reminder, end),
+    () => watchdog.watch_clock_until(end, @check_every),
+  )
 
   outcome
+}
+
+// A handler that shields its waits is stopped by force. After its `max_wait` it has time to clean
+// up, but after `end` it has none, since it might send then.
+fn Registration.run_watched(self, reminder: Reminder, end: Moment) -> Outcome {
+  claim before Registration.outcome_before(_, given, until) { given == reminder and until == end }
+
+  patience = @max_wait + watchdog.cleanup_time
+  watchdog.run(end, patience, @check_every, () => @outcome_before(reminder, end)) catch stop {
+    if tasks.is_canceled() { return :interrupted }
+    :failed(if stop.reason is :panic { too_slow(@max_wait) } else { why_stopped(stop, @max_wait) })
+  }
 }
 
 fn Registration.outcome_before(self, reminder: Reminder, end: Moment) -> Outcome {
@@ -204,15 +220,23 @@ fn Registration.outcome_before(self, reminder: Reminder, end: Moment) -> Outcome
 }
 
 // Code that doesn't wait never notices a time limit, so it's stopped from outside. This leaves room
-// for a handler's cleanups, which may wait for five seconds after a cancel.
-const handler_limits = tasks.Limits { stop_after_cancel: 10s }
+// for a handler's cleanups.
+const time_to_stop = 10s
+
+// `stop_after_cancel` spares shielded work, so one stretch of computing has a limit too.
+fn handler_limits() -> tasks.Limits {
+  tasks.Limits {
+    stop_after_cancel: time_to_stop,
+    cpu: :per_slice(tasks.deadline_left() + time_to_stop),
+  }
+}
 
 // The handler gets a task of its own, so that a panic or an endless loop ends only this attempt.
 fn Registration.run_isolated(self, reminder: Reminder, end: Moment) -> Outcome {
   claim before Registration.call_before(_, given, until) { given == reminder and until == end }
 
   ending = tasks.within(@max_wait, () => {
-    tasks.isolated(limits: handler_limits, () => @call_before(reminder, end))
+    tasks.isolated(limits: handler_limits(), () => @call_before(reminder, end))
   }) catch stop {
     return if tasks.is_canceled() { :interrupted } else { :failed(why_stopped(stop, @max_wait)) }
   }
@@ -241,6 +265,7 @@ fn Registration.call_handler(self, reminder: Reminder) -> Outcome {
 fn why_stopped(stop: tasks.StopReport, max_wait: Duration) -> error.Error {
   match stop.reason {
     :panic | :memory => error.outcome_unknown("the handler panicked", :other, :app)
+    :cpu => too_slow(max_wait)
     :canceled if stop.code is none => too_slow(max_wait)
     else => error.outcome_unknown("the handler was stopped: {stop.reason}", :other, :app)
   }
@@ -249,12 +274,6 @@ fn why_stopped(stop: tasks.StopReport, max_wait: Duration) -> error.Error {
 // The handler may have sent something before it was cut short.
 fn too_slow(max_wait: Duration) -> error.Error {
   error.outcome_unknown("the handler ran past its max_wait of {max_wait}", :timed_out, :app)
-}
-
-// A time limit doesn't count the time that the machine is asleep, or notice when its clock is set.
-// This does, at its next check. `clock.sleep_until` would need another grant from every caller.
-fn watch_clock_until(end: Moment, check_every: Duration) {
-  while tasks.sleep(check_every) is :woke and Clock.now() < end {}
 }
 
 fn time_left(deadline: Date, time_zone: Zone, now: Moment) -> Duration {

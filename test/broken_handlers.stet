@@ -21,8 +21,7 @@ table Fault         | outcome: Str {
   fails_a_guard     | "the handler panicked"
   uses_up_stack     | "the handler panicked"
   uses_up_memory    | "the handler panicked"
-  // Stet makes it a panic to keep trying to wait after a cancel.
-  ignores_cancel    | "the handler panicked"
+  ignores_cancel    | "the handler ran past its max_wait of 1s"
   computes          | "the handler ran past its max_wait of 1s"
   computes_in_tasks | "the handler ran past its max_wait of 1s"
   waits_shielded    | "the handler ran past its max_wait of 1s"

@@ -76,6 +76,20 @@ test "a shielded handler that outlasts its max_wait doesn't hold up the next" {
   expect Mail.times() is [quick] and quick - started <= 11s
 }
 
+test "a cleanup that runs out of time isn't taken for a success" {
+  sim.allow_panics(1)
+  set_clock(midnight() - 15h)
+  expect run(20s, :cleanup, max_wait: 1s) == "the handler ran past its max_wait of 1s, sent"
+}
+
+test "a cancel doesn't give more time to a handler that's past its max_wait" {
+  sim.allow_panics(1)
+  started = midnight() - 15h
+  set_clock(started)
+  expect tasks.limit_waits(3s, () => run(20s, :uncanceled, max_wait: 1s)) == "interrupted"
+  expect Clock.now() - started == 5.5s
+}
+
 test "whatever a handler waits in, it's stopped at the first of its limits, and no sooner" (
   seed: u64,
 ) {
@@ -89,8 +103,8 @@ test "whatever a handler waits in, it's stopped at the first of its limits, and 
   max_wait = rng.below(30) * 1s + 6ms
   until_cancel = rng.below(30) * 1s + 8ms
 
-  // A shield gets five more seconds, but never past midnight.
-  extra = if shield is :unshielded { 0s } else { 5s }
+  // A shield gets 4.5 more seconds, but never past midnight.
+  extra = if shield is :unshielded { 0s } else { 4.5s }
   limit = min(until_midnight, min(max_wait, until_cancel) + extra)
 
   started = midnight() - until_midnight
@@ -125,4 +139,12 @@ test "of several runs at once, only the handlers that outlast midnight are stopp
   expect tasks.map(waits, wait => run(wait, :uncanceled))
     == ["sent, sent", "interrupted", "sent, sent", "interrupted"]
   expect Mail.times().size == 4
+}
+
+test "a run that's shielded itself lets a handler finish after a cancel, but not after midnight" {
+  sim.allow_panics(1)
+  (until_midnight, outcomes) = each((30s, "sent, sent"), (10s, "interrupted"))
+  set_clock(midnight() - until_midnight)
+  expect tasks.limit_waits(1s, () => tasks.uncanceled(forever, () => run(20s, :uncanceled)))
+    == outcomes
 }
