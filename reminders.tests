@@ -487,6 +487,8 @@ test when_stopped {
   // Havana's clocks skip the first of these midnights, and show the second twice.
   "America/Havana", "2024-03-09", "2024-03-09T12:00:00-05:00"      => "2024-03-10T05:00:00.000Z"
   "America/Havana", "2024-11-02", "2024-11-02T12:00:00-04:00"      => "2024-11-03T04:00:00.000Z"
+  // The calendar has no day after this one.
+  "Etc/GMT-13", "9999-12-31", "9999-12-31T09:00:00+13:00"          => "9999-12-31T11:00:00.000Z"
 }
 
 test "a canceled run stops, and leaves the rest due" {
@@ -547,4 +549,23 @@ test "a deadline on the calendar's last day gets its reminder" {
     scheduler.register("email", [3_000_000], mail)
     expect describe(scheduler.run_due(estate, edit sent)) == "sent"
   })
+}
+
+// Sam's deadline is 9999-12-31, which ends at 11:00 UTC in Auckland.
+fn reminded_in_auckland(now: Str) -> Text {
+  var sent = History()
+  office = tzdata.load("Pacific/Auckland") else panic("tzdata has Auckland")
+  set_clock(now)
+  attempts = with_scheduler(office, (edit scheduler) => {
+    scheduler.register("mail", [0], mail)
+    scheduler.run_due(lind("9999-03-31"), edit sent)
+  })
+
+  attempts.map(attempt => "{describe([attempt])} {attempt.reminder}").join(", ")
+}
+
+test reminded_in_auckland {
+  "9999-12-31T10:59:59Z" => "sent Lind: Sam may disclaim until 9999-12-31 (0 days left)"
+  "9999-12-31T11:00:00Z" => ""
+  "9999-12-31T23:59:59Z" => ""
 }
