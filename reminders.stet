@@ -90,6 +90,7 @@ pub fn Scheduler.run_due(self, estate: Estate, edit sent: History) -> List<Attem
       and estate.is_deadline(reminder.deadline)
       and Clock.now returned started
       and @time_zone.to_local(started).date <= reminder.deadline.date
+      and not has_ended(reminder.deadline.date, started, @time_zone)
       and runs_out_with_day(limit, started, reminder.deadline.date, @time_zone)
   }
 
@@ -134,6 +135,7 @@ fn Registration.run_if_due(self, series: Series, time_zone: Zone, edit sent: His
   claim before Registration.run_within(_, reminder, started, limit) {
     Clock.now returned started
       and time_zone.to_local(started).date <= reminder.deadline.date
+      and not has_ended(reminder.deadline.date, started, time_zone)
       and runs_out_with_day(limit, started, reminder.deadline.date, time_zone)
   }
 
@@ -283,11 +285,19 @@ fn time_left(deadline: Date, time_zone: Zone, now: Moment) -> Duration {
   time_zone.start_of_day(next_day) - now
 }
 
-// True if `limit`, counted from `now`, ends at the first instant whose local date is after `day`.
-// The zone package proves nothing about the calendar's first and last years.
+// True if `limit`, counted from `now`, ends at the first instant at which `day` has ended.
 spec fn runs_out_with_day(limit: Duration, now: Moment, day: Date, time_zone: Zone) -> Bool {
-  if not 0 < day.year < 9998 { return true }
-  time_zone.to_local(now + limit).date > day and every earlier: Moment {
-    if earlier < now + limit { time_zone.to_local(earlier).date <= day }
+  has_ended(day, now + limit, time_zone) and every earlier: Moment {
+    if earlier < now + limit { not has_ended(day, earlier, time_zone) }
   }
+}
+
+// This goes by what the zone's clocks show, and not by a Date, since there's none after 9999.
+spec fn has_ended(day: Date, now: Moment, time_zone: Zone) -> Bool {
+  // Wherever the calendar has a later day, that's the same as the local date's being later.
+  claim if 0 < day.year < 9999 and time.min_millis <= now.ms() <= time.max_millis {
+    result == (time_zone.to_local(now).date > day)
+  }
+
+  now + 1s * time_zone.offset_at(now).seconds >= day.start_of_day() + 24h
 }
