@@ -301,7 +301,7 @@ heir is *passed over* if they died first or disclaimed everything in time.
 **Reminders**
 - A run only attempts reminders for its estate's listed deadlines, and only if the clock has said
   that the deadline's day hasn't ended in the scheduler's time zone.
-- An attempt's cutoff is the very moment that day ends, for deadlines in the years 1 to 9997. A
+- An attempt's cutoff is the very moment that day ends, even if it's the calendar's last. A
   handler is called only if the latest reading of the clock is before the cutoff. That it starts
   straight after that reading, and is stopped at the cutoff, are only tested.
 - `register` is refused exactly when the name is taken or there are no days. Otherwise it keeps the

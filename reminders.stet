@@ -167,7 +167,11 @@ fn Registration.run_if_due(self, series: Series, time_zone: Zone, edit sent: His
   claim Registration.run_within.calls.size == if result is none { 0 } else { 1 }
   claim any Clock.now returned now {
     today = time_zone.to_local(now).date
-    (result is not none) == history.is_due(old sent, series, @days_before, today)
+    is_in_time = every moment: Moment {
+      if moment <= now { not has_ended(series.deadline.date, moment, time_zone) }
+    }
+
+    (result is not none) == (is_in_time and history.is_due(old sent, series, @days_before, today))
       and if result is some(attempt) and attempt.outcome is :sent {
         history.sent_on(sent, series) == today
       }
@@ -177,9 +181,13 @@ fn Registration.run_if_due(self, series: Series, time_zone: Zone, edit sent: His
   today = time_zone.to_local(now).date
   if not history.is_due(sent, series, @days_before, today) { return none }
 
+  // After 9999, `today` stays at the calendar's last day.
+  limit = time_left(series.deadline.date, time_zone, now)
+  if limit <= 0s { return none }
+
   days_left = series.deadline.date.day_number() - today.day_number()
   reminder = Reminder { estate: series.estate, deadline: series.deadline, days_left }
-  outcome = @run_within(reminder, now, time_left(series.deadline.date, time_zone, now))
+  outcome = @run_within(reminder, now, limit)
   if outcome is :sent { history.record_sent(edit sent, series, today) }
   Attempt { handler: @name, reminder, outcome }
 }
@@ -281,8 +289,20 @@ fn too_slow(max_wait: Duration) -> error.Error {
 fn time_left(deadline: Date, time_zone: Zone, now: Moment) -> Duration {
   claim runs_out_with_day(result, now, deadline, time_zone)
 
-  next_day = deadline.plus_days(1) else return forever  // The calendar ends on this deadline.
-  time_zone.start_of_day(next_day) - now
+  // `Zone.start_of_day` needs the next day, which 9999-12-31 doesn't have. So this tries each of
+  // the zone's offsets in turn, from a time at which it can't yet be midnight anywhere.
+  midnight_utc = deadline.start_of_day() + 24h
+  var since = midnight_utc - 8 * 24h
+  loop {
+    invariant every earlier: Moment {
+      if earlier < since { not has_ended(deadline, earlier, time_zone) }
+    }
+
+    end = max(since, midnight_utc - 1s * time_zone.offset_at(since).seconds)
+    change = time_zone.next_change(since) else return end - now
+    if end < change { return end - now }
+    since = change
+  }
 }
 
 // True if `limit`, counted from `now`, ends at the first instant at which `day` has ended.
