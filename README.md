@@ -198,13 +198,14 @@ can't be, and nor can a loop in a shared value's `edit self` method or an `atomi
 A handler that shields its waits, with `tasks.uncanceled` or `as_cleanup`, is stopped by force at
 midnight, within a millisecond or two unless the machine is busy, and is interrupted too. After its
 `max_wait`, or if the run is canceled, it has 4.5 more seconds, but never past midnight. If it
-finishes in that time, it's reported as sent. To let handlers finish before a shutdown, put
-`tasks.uncanceled` around `run_due`. Stopping one takes a panic, so "a handler didn't stop when it
-was told to" goes to standard error, and a test of such a handler needs `sim.allow_panics`.
+succeeds in that time, with no wait cut short, it's reported as sent. To let handlers finish before
+a shutdown, put `tasks.uncanceled` around `run_due`. Stopping one takes a panic, so "a handler
+didn't stop when it was told to" goes to standard error, and a test of such a handler needs
+`sim.allow_panics`.
 
 **Two things can still outlast midnight or `max_wait`:**
-- **A value's `cleanup` clause.** Stet runs it after the handler is stopped, from its start, and lets
-  it wait for five seconds, or for as long as it asks of `tasks.uncanceled`. So use one to undo
+- **A value's `cleanup` clause.** Stet runs it after the handler is stopped, from its start, and
+  lets it wait for five seconds, or for as long as it asks of `tasks.uncanceled`. So use one to undo
   things, and never to send.
 - **Computing without a wait.** It can go on for ten seconds past the limit, or inside a shield for
   up to its `max_wait` and ten seconds. If the handler then succeeds, it's reported as sent. So do
