@@ -2,7 +2,7 @@ import clock { FakeClock }
 import json
 import sim
 import tzdata
-import ./src/helpers { date, describe_shares, estate_left_to, okafor, sample_estate }
+import ./src/helpers { date, describe_shares, estate_left_to, lind, okafor }
 
 port Mail {
   send(text: Str) within 1m -> accepted | down
@@ -33,9 +33,9 @@ fn set_clock(timestamp: Str) {
 }
 
 // Only Sam and Bo still have until 2027-02-28 to decide.
-fn two_undecided(name: Str = "Okafor") -> Estate {
-  var estate = sample_estate(name)
-  for heir in ["Ann", "Cal", "Dee"] { _ = estate.disclaim(heir, date("2026-07-01")) }
+fn two_undecided() -> Estate {
+  var estate = okafor()
+  for heir in ["Ann", "Cal"] { _ = estate.disclaim(heir, date("2026-07-01")) }
   estate
 }
 
@@ -103,7 +103,7 @@ test "a handler runs for each of its days" {
 test "a reminder that's far ahead has the true count of days" {
   var sent = History()
   expect days_reminded([120], "2026-10-30", "2026-10-31", edit sent) == "2026-10-31"
-  expect Mail.texts == ["Okafor: Sam may disclaim until 2027-02-28 (120 days left)"]
+  expect Mail.texts == ["Moss: Sam may disclaim until 2027-02-28 (120 days left)"]
 }
 
 test "a reminder prints all that it holds" (estate: Text, heir: Text, last: Date, days_left: Size) {
@@ -127,7 +127,7 @@ test "a success that's dated tomorrow counts, and one that's dated later doesn't
       == if day == "2027-02-20" { "" } else { day }
   }
 
-  expect Mail.texts.last() == "Okafor: Sam may disclaim until 2027-02-28 (9 days left)"
+  expect Mail.texts.last() == "Moss: Sam may disclaim until 2027-02-28 (9 days left)"
 }
 
 test "a part repeats no reminder, and they end once everything is disclaimed" {
@@ -144,7 +144,7 @@ test "a part repeats no reminder, and they end once everything is disclaimed" {
 
     set_clock("2027-02-21T09:00:00-06:00")
     expect describe(scheduler.run_due(estate, edit sent)) == "sent"
-    expect Mail.texts.last() == "Okafor: Sam may disclaim until 2027-02-28 (7 days left)"
+    expect Mail.texts.last() == "Moss: Sam may disclaim until 2027-02-28 (7 days left)"
 
     _ = estate.disclaim_part("Sam", Fraction(2, 3), date("2027-02-22"))
     set_clock("2027-02-27T09:00:00-06:00")
@@ -183,12 +183,6 @@ test "a correction repeats the heirs' reminders only if it moves their deadline"
     "Okafor: Bo may disclaim until 2027-02-28 (27 days left)",
     "Okafor: Cal may disclaim until 2027-02-28 (27 days left)",
   ]
-}
-
-// Sam is the only heir. With the death on 2026-05-13, his deadline is 2027-02-13.
-fn lind(died: Str = "2026-05-13") -> Estate {
-  will = [Gift { share: Fraction(1, 1), takers: ["Sam"] }]
-  Estate("Lind", date(died), [Heir { name: "Sam" }], will)
 }
 
 // Runs one handler, whose day is 30, at 09:00 in Chicago. Returns what it sent.
@@ -280,7 +274,7 @@ test "reminders stop if the corrected deadline has passed, and resume if it hasn
     expect describe(scheduler.run_due(estate, edit sent)) == "sent"
   })
 
-  expect Mail.texts == ["Okafor: Sam may disclaim until 2027-02-21 (0 days left)"]
+  expect Mail.texts == ["Moss: Sam may disclaim until 2027-02-21 (0 days left)"]
 }
 
 test "one history serves several estates" {
@@ -288,8 +282,8 @@ test "one history serves several estates" {
   set_clock("2027-02-27T09:00:00-06:00")
   with_scheduler(chicago(), (edit scheduler) => {
     scheduler.register("email", [7], mail)
-    for name in ["Okafor", "Lind"] {
-      expect describe(scheduler.run_due(two_undecided(name), edit sent)) == "sent sent"
+    for estate in [two_undecided(), estate_left_to(["Sam", "Bo"])] {
+      expect describe(scheduler.run_due(estate, edit sent)) == "sent sent"
     }
   })
 }
@@ -329,12 +323,12 @@ test "a handler that panics holds up no other, and is tried again" {
     set_clock("2027-02-22T09:00:00-06:00")
     retries = scheduler.run_due(estate, edit sent)
     expect describe(retries) == "sent" and retries[0].handler == "calendar"
-    expect "{retries[0].reminder}" == "Okafor: Sam may disclaim until 2027-02-28 (6 days left)"
+    expect "{retries[0].reminder}" == "Moss: Sam may disclaim until 2027-02-28 (6 days left)"
   })
 
   expect Mail.texts == [
-    "Okafor: Sam may disclaim until 2027-02-28 (7 days left)",
-    "Okafor: Bo may disclaim until 2027-02-28 (7 days left)",
+    "Moss: Sam may disclaim until 2027-02-28 (7 days left)",
+    "Moss: Bo may disclaim until 2027-02-28 (7 days left)",
   ]
 }
 

@@ -1,8 +1,27 @@
 import ./fractions { Fraction }
-import ./helpers { date, describe_shares, sample_estate }
+import ./helpers { date, describe_shares, okafor }
+
+// Half goes to Sam, and half to Ann and Bo. Cal and Dee are Ann's children. The deadline for
+// disclaimers is 2027-02-28.
+fn reyes() -> Estate {
+  heirs = [
+    Heir { name: "Sam" },
+    Heir { name: "Ann" },
+    Heir { name: "Bo" },
+    Heir { name: "Cal", parents: ["Ann"] },
+    Heir { name: "Dee", parents: ["Ann"] },
+  ]
+
+  will = [
+    Gift { share: Fraction(1, 2), takers: ["Sam"] },
+    Gift { share: Fraction(1, 2), takers: ["Ann", "Bo"] },
+  ]
+
+  Estate("Reyes", date("2026-05-31"), heirs, will)
+}
 
 test "a new estate has its deadline, and gives what the will says" {
-  estate = sample_estate()
+  estate = reyes()
   expect estate.disclaimer_deadline == date("2027-02-28")
   expect describe_shares(estate) == "Sam 1/2, Ann 1/4, Bo 1/4"
 }
@@ -12,35 +31,18 @@ test "an estate whose deadline is beyond the calendar is refused" {
   expect Estate("Far", date("9999-04-01"), [Heir { name: "Ann" }], will) fails :past_year_9999
 }
 
-// A third goes to Sam, and `rest` to Ann and Bo. No gift names Cal.
-fn estate_with_cal(parents: List<Text>, rest: Fraction = Fraction(2, 3)) -> Estate {
-  heirs = [
-    Heir { name: "Sam" },
-    Heir { name: "Ann" },
-    Heir { name: "Bo" },
-    Heir { name: "Cal", parents },
-  ]
-
-  will = [
-    Gift { share: Fraction(1, 3), takers: ["Sam"] },
-    Gift { share: rest, takers: ["Ann", "Bo"] },
-  ]
-
-  Estate("Okafor", date("2026-05-31"), heirs, will)
-}
-
 test "an estate is refused if an heir has no parents and no gift" {
-  expect estate_with_cal([]) fails refusal
+  expect okafor(cals_parents: []) fails refusal
     and "{refusal}" == "Cal has no parents and is named in no gift, and so could never take"
-  expect estate_with_cal([], Fraction(1, 3)) fails :wrong_total(_)
+  expect okafor(cals_parents: [], rest: Fraction(1, 3)) fails :wrong_total(_)
 
-  var estate = estate_with_cal(["Ann"])
+  var estate = okafor()
   _ = estate.disclaim("Ann", date("2026-12-01"))
   expect describe_shares(estate) == "Sam 1/3, Bo 1/3, Cal 1/3"
 }
 
 test "an heir who is found later needs a parent" {
-  var estate = estate_with_cal(["Ann"])
+  var estate = okafor()
   _ = estate.disclaim("Ann", date("2026-12-01"))
   (shares, listed) = (estate.shares(), estate.deadlines())
   expect estate.add_heir(Heir { name: "Dee" }) fails refusal
@@ -55,7 +57,7 @@ test "an heir who is found later needs a parent" {
 test "twenty gifts are accepted, and one that lapses goes to the other nineteen" {
   heirs = List.filled_by(20, i => Heir { name: "heir {i}" })
   will = heirs.map(heir => Gift { share: Fraction(1, 20), takers: [heir.name] })
-  var estate = Estate("Okafor", date("2026-05-31"), heirs, will)
+  var estate = Estate("Twenty", date("2026-05-31"), heirs, will)
   expect describe_shares(estate) == heirs.map(heir => "{heir.name} 1/20").join(", ")
 
   _ = estate.disclaim("heir 0", date("2026-12-01"))
@@ -63,14 +65,14 @@ test "twenty gifts are accepted, and one that lapses goes to the other nineteen"
 }
 
 test "an heir who died first is passed over" {
-  var estate = sample_estate()
+  var estate = reyes()
   estate.record_predeceased("Ann")
   expect describe_shares(estate) == "Sam 1/2, Bo 1/4, Cal 1/8, Dee 1/8"
   expect estate.record_predeceased("Anne") fails :unknown_heir("Anne")
 }
 
 test "a descendant who is found later reopens a line" {
-  var estate = sample_estate()
+  var estate = reyes()
   estate.record_predeceased("Bo")
   expect describe_shares(estate) == "Sam 1/2, Ann 1/2"
 
@@ -79,7 +81,7 @@ test "a descendant who is found later reopens a line" {
 }
 
 test "a disclaimer is timely from the day of the death to the day of the deadline" {
-  var estate = sample_estate()
+  var estate = reyes()
   dated = date(each("2026-05-31", "2026-12-01", "2027-02-28"))
   expect estate.disclaim("Ann", dated) == :timely
   expect estate.standing("Ann") == :disclaimed(dated)
@@ -87,15 +89,15 @@ test "a disclaimer is timely from the day of the death to the day of the deadlin
 }
 
 test "a late disclaimer is recorded, and changes no share" {
-  var estate = sample_estate()
+  var estate = reyes()
   dated = date(each("2027-03-01", "2028-01-01", "9999-12-31"))
   expect estate.disclaim("Ann", dated) == :late
   expect estate.standing("Ann") == :disclaimed_late(dated)
-  expect estate.shares() == sample_estate().shares()
+  expect estate.shares() == reyes().shares()
 }
 
 test "an heir's earliest disclaimer counts, whichever is entered first" {
-  var estate = sample_estate()
+  var estate = reyes()
   (timely, late) = (date("2027-01-05"), date("2027-03-05"))
   for dated in each([timely, late], [late, timely]) { _ = estate.disclaim("Bo", dated) }
   expect estate.standing("Bo") == :disclaimed(timely)
@@ -103,7 +105,7 @@ test "an heir's earliest disclaimer counts, whichever is entered first" {
 }
 
 test "of two timely disclaimers, or two late ones, the earliest counts" {
-  var estate = sample_estate()
+  var estate = reyes()
   order = each([0, 1], [1, 0])
   for i in order {
     _ = estate.disclaim("Ann", date(["2026-07-01", "2027-02-28"][i]))
@@ -115,7 +117,7 @@ test "of two timely disclaimers, or two late ones, the earliest counts" {
 }
 
 test "dying first overrides a disclaimer" {
-  var estate = sample_estate()
+  var estate = reyes()
   _ = estate.disclaim("Bo", date(each("2027-02-28", "2027-03-01")))
   estate.record_predeceased("Bo")
   expect estate.standing("Bo") == :predeceased
@@ -123,16 +125,16 @@ test "dying first overrides a disclaimer" {
 }
 
 test "a descendant may disclaim before anything has come to them" {
-  var estate = sample_estate()
+  var estate = reyes()
   _ = estate.disclaim("Cal", date("2026-07-01"))
-  expect estate.shares() == sample_estate().shares()
+  expect estate.shares() == reyes().shares()
 
   _ = estate.disclaim("Ann", date("2026-08-01"))
   expect describe_shares(estate) == "Sam 1/2, Bo 1/4, Dee 1/4"
 }
 
 test "an impossible disclaimer is refused" {
-  var estate = sample_estate()
+  var estate = reyes()
   estate.record_predeceased("Bo")
   expect estate.disclaim("Anne", date("2026-07-01")) fails :unknown_heir("Anne")
   expect estate.disclaim("Bo", date("2026-07-01")) fails :heir_predeceased("Bo")
@@ -141,7 +143,7 @@ test "an impossible disclaimer is refused" {
 }
 
 test "each notice opens a window of its own" {
-  var estate = sample_estate()
+  var estate = reyes()
   published = estate.add_notice("published", date("2026-07-31"), :months(4))
   mailed = estate.add_notice("mailed", date("2026-05-31"), :days(60))
   expect published == Window { opens: date("2026-07-31"), closes: date("2026-11-30") }
@@ -150,7 +152,7 @@ test "each notice opens a window of its own" {
 }
 
 test "an impossible or repeated notice is refused" {
-  var estate = sample_estate()
+  var estate = reyes()
   _ = estate.add_notice("published", date("2026-07-31"), :months(4))
   expect estate.add_notice("published", date("2026-08-07"), :months(4)) fails :duplicate_notice(_)
   expect estate.add_notice("early", date("2026-05-30"), :months(4)) fails :before_death(_)
@@ -159,7 +161,7 @@ test "an impossible or repeated notice is refused" {
 }
 
 test "deadlines are listed by date, without the heirs who have nothing to decide" {
-  var estate = sample_estate()
+  var estate = reyes()
   _ = estate.add_notice("mailed", date("2027-02-01"), :days(60))
   _ = estate.add_notice("published", date("2026-07-31"), :months(4))
   estate.record_predeceased("Bo")
@@ -175,7 +177,7 @@ test "deadlines are listed by date, without the heirs who have nothing to decide
 }
 
 test "an heir who disclaimed late, or was found later, still has a deadline" {
-  var estate = sample_estate()
+  var estate = reyes()
   for heir in ["Sam", "Cal", "Dee"] { estate.record_predeceased(heir) }
   _ = estate.disclaim("Ann", date("2027-03-01"))
   estate.add_heir(Heir { name: "Eve", parents: ["Bo"] })

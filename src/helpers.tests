@@ -6,47 +6,32 @@ import ./gifts { Gift }
 
 pub fn date(text: Str) -> Date { Date.parse(text) else panic("{text} isn't a date") }
 
-// Half goes to Sam, and half to Ann and Bo. Cal and Dee are Ann's children. The deadline for
-// disclaimers is 2027-02-28.
-pub fn sample_estate(name: Str = "Okafor") -> Estate {
+// The first estate in README.md, unless it's given other parents for Cal, or another share for Ann
+// and Bo. The deadline for disclaimers is 2027-02-28.
+pub fn okafor(cals_parents: List<Text> = ["Ann"], rest: Fraction = Fraction(2, 3)) -> Estate {
   heirs = [
     Heir { name: "Sam" },
     Heir { name: "Ann" },
     Heir { name: "Bo" },
-    Heir { name: "Cal", parents: ["Ann"] },
-    Heir { name: "Dee", parents: ["Ann"] },
-  ]
-
-  will = [
-    Gift { share: Fraction(1, 2), takers: ["Sam"] },
-    Gift { share: Fraction(1, 2), takers: ["Ann", "Bo"] },
-  ]
-
-  Estate(name, date("2026-05-31"), heirs, will)
-}
-
-// The estate in README.md. The deadline for disclaimers is 2027-02-28.
-pub fn okafor() -> Estate {
-  heirs = [
-    Heir { name: "Sam" },
-    Heir { name: "Ann" },
-    Heir { name: "Bo" },
-    Heir { name: "Cal", parents: ["Ann"] },
+    Heir { name: "Cal", parents: cals_parents },
   ]
 
   will = [
     Gift { share: Fraction(1, 3), takers: ["Sam"] },
-    Gift { share: Fraction(2, 3), takers: ["Ann", "Bo"] },
+    Gift { share: rest, takers: ["Ann", "Bo"] },
   ]
 
   Estate("Okafor", date("2026-05-31"), heirs, will)
 }
 
-// The takers share one gift of everything. The deadline for disclaimers is 2027-02-28.
-pub fn estate_left_to(takers: List<Text>) -> Estate {
+// The takers share one gift of everything. By default, the deadline for disclaimers is 2027-02-28.
+pub fn estate_left_to(takers: List<Text>, name: Str = "Moss", died: Str = "2026-05-31") -> Estate {
   will = [Gift { share: Fraction(1, 1), takers }]
-  Estate("Okafor", date("2026-05-31"), takers.map(name => Heir { name }), will)
+  Estate(name, date(died), takers.map(taker => Heir { name: taker }), will)
 }
+
+// Sam is the only heir. With the death on 2026-05-13, his deadline is 2027-02-13.
+pub fn lind(died: Str = "2026-05-13") -> Estate { estate_left_to(["Sam"], "Lind", died) }
 
 pub fn describe_shares(estate: Estate) -> Text {
   estate.shares().map(share => "{share.taker} {share.fraction}").join(", ")

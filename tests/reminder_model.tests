@@ -2,12 +2,13 @@
 // wrong clocks, and compares each run with a checklist that has a line for every reminder.
 
 import clock { FakeClock }
-import disclaimers { Deadline, Estate, Fraction, Gift, Heir, History, Reminder }
+import disclaimers { Deadline, History, Reminder }
 import error
 import json
 import random
 import time { Date }
 import zone { Zone }
+import /src/helpers { estate_left_to }
 
 port Mail {
   send(handler: Str, reminder: Reminder) -> Bool
@@ -32,10 +33,7 @@ fn mail(handler: Str, reminder: Reminder) {
 const heirs: List<Text> = ["Ann", "Bo", "Cy"]
 
 // A test's clock starts on 2027-03-01, and the deadline for disclaimers is nine days later.
-fn new_estate(name: Str) -> Estate {
-  will = [Gift { share: Fraction(1, 1), takers: heirs }]
-  Estate(name, Date { year: 2026, month: 6, day: 10 }, heirs.map(heir => Heir { name: heir }), will)
-}
+const died = "2026-06-10"
 
 // Mostly returns fewer than `usual`, so that days coincide, and sometimes up to three years.
 fn some_days(usual: Size, edit rng: random.Rng) -> Size {
@@ -73,7 +71,8 @@ fn Checklist.tick(edit self, call: Call, days_before: [Size], today: Date) {
 
 test "each run tries exactly the reminders that are owed" (seed: u64)
     with Mail = Outbox { rng: random.new(seed) }, Clock = FakeClock.new() {
-  var rng = random.new(~seed), estates = [new_estate("Lind"), new_estate("Okafor")]
+  var rng = random.new(~seed)
+  var estates = [estate_left_to(heirs, "Moss", died), estate_left_to(heirs, "Nash", died)]
   var sent = History(), checklist = Checklist {}, handlers = Map<Text, List<Size>>()
   for name in 0..=rng.below(5) {
     handlers["{name}"] = List.filled_by(1 + rng.below(8), _ => some_days(12, edit rng))
@@ -94,7 +93,7 @@ test "each run tries exactly the reminders that are owed" (seed: u64)
         1 => _ = estate.add_notice("{step}", today, :days(1 + some_days(6, edit rng)))
         2 => sent = json.decode<History>(json.encode(sent))
         3 => _ = estate.correct_death(Date { year: 2026, month: 6, day: 7 + rng.below(7) })
-        4 => if rng.below(3) == 0 { estate = new_estate(copy estate.name) }
+        4 => if rng.below(3) == 0 { estate = estate_left_to(heirs, copy estate.name, died) }
         else => {}
       }
 

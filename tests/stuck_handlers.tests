@@ -1,12 +1,12 @@
 // Mixes handlers that work with ones that fail, panic or never answer, in every order.
 
 import clock { FakeClock }
-import disclaimers { Attempt, Estate, Fraction, Gift, Heir, History }
+import disclaimers { Attempt, History }
 import error
 import sim
 import tasks
-import time { Date }
 import zone { Zone }
+import /src/helpers { estate_left_to }
 
 type Behavior = works | breaks | hangs | retries_forever | panics | hangs_then_panics
 
@@ -27,12 +27,6 @@ fn behave(behavior: Behavior) {
 }
 
 // A test's clock starts at 09:00 UTC on 2027-03-01, and the deadline is two days later.
-fn new_estate(name: Str) -> Estate {
-  will = [Gift { share: Fraction(1, 1), takers: ["Ann", "Bo"] }]
-  heirs = [Heir { name: "Ann" }, Heir { name: "Bo" }]
-  Estate(name, Date { year: 2026, month: 6, day: 3 }, heirs, will)
-}
-
 test "every handler has its turn on each of its days, whatever the others do"
     with Clock = FakeClock.new() {
   sim.allow_panics(36)  // That's one for every attempt.
@@ -46,8 +40,10 @@ test "every handler has its turn on each of its days, whatever the others do"
 
     for day in 0..4 {
       Clock.ms += max(first_run + day * 24h - Clock.now(), 0s).ms()
-      for name in ["Lind", "Okafor"] {
-        attempts.append(scheduler.run_due(new_estate(name), edit sent))
+      for name in ["Moss", "Nash"] {
+        attempts.append(
+          scheduler.run_due(estate_left_to(["Ann", "Bo"], name, "2026-06-03"), edit sent)
+        )
       }
     }
   })

@@ -2,11 +2,12 @@
 // the clock jumps.
 
 import clock { FakeClock }
-import disclaimers { Attempt, Deadline, Estate, Fraction, Gift, Heir, History }
+import disclaimers { Attempt, Deadline, History }
 import error
 import tasks
 import time { Date }
 import zone { Zone }
+import /src/helpers { estate_left_to }
 
 port Mail {
   send() within 10h -> accepted
@@ -19,13 +20,6 @@ Outbox is Mail {
 }
 
 with Mail = Outbox {}
-
-// A test's clock starts at 09:00 UTC on 2027-03-01, and this estate's deadline is two days later.
-fn estate_near_deadline() -> Estate {
-  will = [Gift { share: Fraction(1, 1), takers: ["Ann", "Bo"] }]
-  heirs = [Heir { name: "Ann" }, Heir { name: "Bo" }]
-  Estate("Lind", Date { year: 2026, month: 6, day: 3 }, heirs, will)
-}
 
 fn days_until(date: Date) -> Int { date.day_number() - time.date(Clock.now()).day_number() }
 
@@ -41,8 +35,9 @@ fn successes(attempts: [Attempt], deadline: Deadline) -> List<Size> {
   sent.map(attempt => attempt.reminder.days_left)
 }
 
+// A test's clock starts at 09:00 UTC on 2027-03-01, and the deadline is two days later.
 test "whatever the mail does, no reminder is late or repeated, and a failed one is retried" {
-  estate = estate_near_deadline()
+  estate = estate_left_to(["Ann", "Bo"], died: "2026-06-03")
   var sent = History(), earlier = List<Attempt>()
   simulate(() => disclaimers.with_scheduler(Zone.new_utc(), (edit scheduler) => {
     scheduler.register(
@@ -78,7 +73,7 @@ test "whatever the mail does, no reminder is late or repeated, and a failed one 
 
 test "in any order of tasks, a handler starts before midnight, and can't wait beyond it"
     with Clock = FakeClock.new() {
-  estate = estate_near_deadline()
+  estate = estate_left_to(["Ann", "Bo"], died: "2026-06-03")
   midnight = estate.disclaimer_deadline.start_of_day() + 24h
   Clock.ms = (midnight - each(1ms, 10ms, 50ms, 1s, 1m)).ms()
   pause = each(0ms, 5ms, 2m)
