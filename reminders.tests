@@ -2,7 +2,8 @@ import clock { FakeClock }
 import json
 import sim
 import tzdata
-import ./src/helpers { date, describe_shares, estate_left_to, lind, okafor }
+import ./src/helpers { date, describe_shares, estate_left_to, lind, moment, okafor, set_clock }
+import ./tests/outcomes { describe }
 
 port Mail {
   send(text: Str) within 1m -> accepted | down
@@ -27,26 +28,11 @@ fn chicago() -> Zone {
   tzdata.load("America/Chicago") else panic("tzdata has Chicago")
 }
 
-fn set_clock(timestamp: Str) {
-  moment = time.parse(timestamp) else panic("{timestamp} isn't a time")
-  Clock.ms += (moment - Clock.now()).ms()
-}
-
 // Only Sam and Bo still have until 2027-02-28 to decide.
 fn two_undecided() -> Estate {
   var estate = okafor()
   for heir in ["Ann", "Cal"] { _ = estate.disclaim(heir, date("2026-07-01")) }
   estate
-}
-
-fn describe(attempts: [Attempt]) -> Text {
-  attempts
-    .map(attempt => match attempt.outcome {
-      :sent => "sent"
-      :failed(_) => "failed"
-      :interrupted => "interrupted"
-    })
-    .join(" ")
 }
 
 test "each handler hears once of each deadline that's near" {
@@ -60,9 +46,9 @@ test "each handler hears once of each deadline that's near" {
       reminder => _ = Mail.send("calendar {reminder.deadline.date}"),
     )
 
-    set_clock("2027-02-14T23:59:00-06:00")
+    set_clock(moment("2027-02-14T23:59:00-06:00"))
     expect scheduler.run_due(estate, edit sent).is_empty()
-    set_clock("2027-02-21T00:00:00-06:00")
+    set_clock(moment("2027-02-21T00:00:00-06:00"))
     attempts = scheduler.run_due(estate, edit sent)
     expect attempts.map(attempt => attempt.handler) == ["email", "calendar", "email", "email"]
     expect scheduler.run_due(estate, edit sent).is_empty()
@@ -84,7 +70,7 @@ fn days_reminded(days_before: [Size], first: Str, last: Str, edit sent: History)
   with_scheduler(office, (edit scheduler) => {
     scheduler.register("email", days_before, mail)
     for today in date(first).through(date(last)) {
-      Clock.ms += (office.start_of_day(today) + 9h - Clock.now()).ms()
+      set_clock(office.start_of_day(today) + 9h)
       for attempt in scheduler.run_due(estate, edit sent) {
         if attempt.outcome is :sent { days.push("{today}") }
       }
@@ -134,20 +120,20 @@ test "a part repeats no reminder, and they end once everything is disclaimed" {
   var estate = estate_left_to(["Sam"]), sent = History()
   with_scheduler(chicago(), (edit scheduler) => {
     scheduler.register("email", [60, 7, 1], mail)
-    set_clock("2026-12-30T09:00:00-06:00")
+    set_clock(moment("2026-12-30T09:00:00-06:00"))
     expect describe(scheduler.run_due(estate, edit sent)) == "sent"
 
-    set_clock("2026-12-31T09:00:00-06:00")
+    set_clock(moment("2026-12-31T09:00:00-06:00"))
     _ = estate.disclaim_part("Sam", Fraction(1, 3), date("2026-12-31"))
     expect describe_shares(estate) == "Sam 2/3, (unclaimed) 1/3"
     expect scheduler.run_due(estate, edit sent).is_empty()
 
-    set_clock("2027-02-21T09:00:00-06:00")
+    set_clock(moment("2027-02-21T09:00:00-06:00"))
     expect describe(scheduler.run_due(estate, edit sent)) == "sent"
     expect Mail.texts.last() == "Moss: Sam may disclaim until 2027-02-28 (7 days left)"
 
     _ = estate.disclaim_part("Sam", Fraction(2, 3), date("2027-02-22"))
-    set_clock("2027-02-27T09:00:00-06:00")
+    set_clock(moment("2027-02-27T09:00:00-06:00"))
     expect scheduler.run_due(estate, edit sent).is_empty()
     expect describe_shares(estate) == "(unclaimed) 1"
   })
@@ -156,7 +142,7 @@ test "a part repeats no reminder, and they end once everything is disclaimed" {
 test "a correction repeats the heirs' reminders only if it moves their deadline" {
   var estate = okafor(), sent = History()
   _ = estate.add_notice("mailed", date("2026-10-20"), :months(4))
-  set_clock("2027-02-01T09:00:00-06:00")
+  set_clock(moment("2027-02-01T09:00:00-06:00"))
   with_scheduler(chicago(), (edit scheduler) => {
     scheduler.register("email", [30], mail)
     expect scheduler.run_due(estate, edit sent).map(attempt => attempt.reminder.days_left)
@@ -166,11 +152,11 @@ test "a correction repeats the heirs' reminders only if it moves their deadline"
     expect scheduler.run_due(estate, edit sent).is_empty()
 
     _ = estate.correct_death(date("2026-05-13"))
-    expect describe(scheduler.run_due(estate, edit sent)) == "sent sent sent sent"
+    expect describe(scheduler.run_due(estate, edit sent)) == "sent, sent, sent, sent"
 
     // The first reminders gave this deadline, but the heirs have been given another since.
     _ = estate.correct_death(date("2026-05-31"))
-    expect describe(scheduler.run_due(estate, edit sent)) == "sent sent sent sent"
+    expect describe(scheduler.run_due(estate, edit sent)) == "sent, sent, sent, sent"
   })
 
   expect Mail.texts[5..] == [
@@ -187,7 +173,7 @@ test "a correction repeats the heirs' reminders only if it moves their deadline"
 
 // Runs one handler, whose day is 30, at 09:00 in Chicago. Returns what it sent.
 fn mailed_on(day: Str, estate: Estate, edit sent: History) -> List<Text> {
-  set_clock("{day}T09:00:00-06:00")
+  set_clock(moment("{day}T09:00:00-06:00"))
   Mail.texts.clear()
   with_scheduler(chicago(), (edit scheduler) => {
     scheduler.register("mail", [30], mail)
@@ -232,16 +218,16 @@ test "a handler that failed to give the wrong date doesn't repeat the right one"
   with_scheduler(chicago(), (edit scheduler) => {
     scheduler.register("calendar", [30], mail)
     scheduler.register("mail", [30], mail)
-    set_clock("2027-02-01T09:00:00-06:00")
-    expect describe(scheduler.run_due(estate, edit sent)) == "sent sent"
+    set_clock(moment("2027-02-01T09:00:00-06:00"))
+    expect describe(scheduler.run_due(estate, edit sent)) == "sent, sent"
 
     _ = estate.correct_death(date("2026-05-31"))
-    set_clock("2027-02-07T09:00:00-06:00")
+    set_clock(moment("2027-02-07T09:00:00-06:00"))
     Mail.send.answer_next(:down)
-    expect describe(scheduler.run_due(estate, edit sent)) == "failed sent"
+    expect describe(scheduler.run_due(estate, edit sent)) == "the mail server is down, sent"
 
     _ = estate.correct_death(date("2026-05-13"))
-    set_clock("2027-02-08T09:00:00-06:00")
+    set_clock(moment("2027-02-08T09:00:00-06:00"))
     expect scheduler.run_due(estate, edit sent).map(attempt => attempt.handler) == ["mail"]
   })
 }
@@ -263,11 +249,11 @@ test mailed_after_loading {
 
 test "reminders stop if the corrected deadline has passed, and resume if it hasn't" {
   var estate = estate_left_to(["Sam"]), sent = History()
-  set_clock("2027-02-21T09:00:00-06:00")
+  set_clock(moment("2027-02-21T09:00:00-06:00"))
   with_scheduler(chicago(), (edit scheduler) => {
     scheduler.register("email", [7], mail)
     Mail.send.answer_next(:down)
-    expect describe(scheduler.run_due(estate, edit sent)) == "failed"
+    expect describe(scheduler.run_due(estate, edit sent)) == "the mail server is down"
     _ = estate.correct_death(date("2026-05-20"))
     expect scheduler.run_due(estate, edit sent).is_empty()
     _ = estate.correct_death(date("2026-05-21"))
@@ -279,24 +265,25 @@ test "reminders stop if the corrected deadline has passed, and resume if it hasn
 
 test "one history serves several estates" {
   var sent = History()
-  set_clock("2027-02-27T09:00:00-06:00")
+  set_clock(moment("2027-02-27T09:00:00-06:00"))
   with_scheduler(chicago(), (edit scheduler) => {
     scheduler.register("email", [7], mail)
     for estate in [two_undecided(), estate_left_to(["Sam", "Bo"])] {
-      expect describe(scheduler.run_due(estate, edit sent)) == "sent sent"
+      expect describe(scheduler.run_due(estate, edit sent)) == "sent, sent"
     }
   })
 }
 
 test "a failed reminder holds up no other, and is the only one tried again" {
   var sent = History()
-  set_clock("2027-02-21T09:00:00-06:00")
+  set_clock(moment("2027-02-21T09:00:00-06:00"))
   with_scheduler(chicago(), (edit scheduler) => {
     scheduler.register("email", [7], mail)
     Mail.send.answer_next(:down)
-    expect describe(scheduler.run_due(two_undecided(), edit sent)) == "failed sent"
+    expect describe(scheduler.run_due(two_undecided(), edit sent))
+      == "the mail server is down, sent"
 
-    set_clock("2027-02-22T09:00:00-06:00")
+    set_clock(moment("2027-02-22T09:00:00-06:00"))
     expect describe(scheduler.run_due(two_undecided(), edit sent)) == "sent"
   })
 
@@ -314,13 +301,12 @@ test "a handler that panics holds up no other, and is tried again" {
     })
 
     scheduler.register("email", [7], mail)
-    set_clock("2027-02-21T09:00:00-06:00")
+    set_clock(moment("2027-02-21T09:00:00-06:00"))
     attempts = scheduler.run_due(estate, edit sent)
     expect attempts.map(attempt => attempt.handler) == ["calendar", "email", "calendar", "email"]
-    expect describe(attempts) == "failed sent sent sent"
-    expect attempts[0].outcome is :failed(e) and "{e.reason}" == "the handler panicked"
+    expect describe(attempts) == "the handler panicked, sent, sent, sent"
 
-    set_clock("2027-02-22T09:00:00-06:00")
+    set_clock(moment("2027-02-22T09:00:00-06:00"))
     retries = scheduler.run_due(estate, edit sent)
     expect describe(retries) == "sent" and retries[0].handler == "calendar"
     expect "{retries[0].reminder}" == "Moss: Sam may disclaim until 2027-02-28 (6 days left)"
@@ -334,7 +320,7 @@ test "a handler that panics holds up no other, and is tried again" {
 
 test "the mail goes out though the calendar never answers" {
   var sent = History()
-  set_clock("2027-02-21T09:00:00-06:00")
+  set_clock(moment("2027-02-21T09:00:00-06:00"))
   with_scheduler(chicago(), (edit scheduler) => {
     scheduler.register("calendar", [7], _ => _ = tasks.sleep(forever), check_every: 1h)
     scheduler.register("email", [7], mail)
@@ -349,15 +335,14 @@ test "the mail goes out though the calendar never answers" {
 
 test "a handler may take up to its max_wait, and is told of that limit if it needs more" {
   var sent = History()
-  set_clock("2027-02-21T09:00:00-06:00")
+  set_clock(moment("2027-02-21T09:00:00-06:00"))
   with_scheduler(chicago(), (edit scheduler) => {
     scheduler.register("in time", [7], _ => _ = tasks.sleep(299s))
     scheduler.register("too slow", [7], _ => _ = tasks.sleep(301s))
     scheduler.register("allowed longer", [7], _ => _ = tasks.sleep(301s), max_wait: 6m)
     attempts = scheduler.run_due(two_undecided(), edit sent)
-    expect describe(attempts) == "sent failed sent sent failed sent"
-    expect attempts[1].outcome is :failed(e)
-      and "{e.reason}" == "the handler ran past its max_wait of 300s"
+    each_heir = "sent, the handler ran past its max_wait of 300s, sent"
+    expect describe(attempts) == "{each_heir}, {each_heir}"
   })
 }
 
@@ -365,18 +350,19 @@ test "a deadline passes at local midnight, even for a retry" {
   var sent = History()
   with_scheduler(chicago(), (edit scheduler) => {
     scheduler.register("email", [7], mail)
-    set_clock("2027-02-28T23:59:59-06:00")
+    set_clock(moment("2027-02-28T23:59:59-06:00"))
     Mail.send.answer_next(:down)
-    expect describe(scheduler.run_due(two_undecided(), edit sent)) == "failed sent"
+    expect describe(scheduler.run_due(two_undecided(), edit sent))
+      == "the mail server is down, sent"
 
-    set_clock("2027-03-01T00:00:00-06:00")
+    set_clock(moment("2027-03-01T00:00:00-06:00"))
     expect scheduler.run_due(two_undecided(), edit sent).is_empty()
   })
 }
 
 test "a handler that's waiting at midnight sends nothing, and no other starts" {
   var sent = History()
-  set_clock("2027-02-28T23:59:00-06:00")
+  set_clock(moment("2027-02-28T23:59:00-06:00"))
   with_scheduler(chicago(), (edit scheduler) => {
     scheduler.register("slow", [7], reminder => {
       _ = tasks.sleep(2m)
@@ -391,7 +377,7 @@ test "a handler that's waiting at midnight sends nothing, and no other starts" {
 
 test "the mail server isn't blamed for a reminder that midnight interrupted" {
   var sent = History()
-  set_clock("2027-02-28T23:59:00-06:00")
+  set_clock(moment("2027-02-28T23:59:00-06:00"))
   with_scheduler(chicago(), (edit scheduler) => {
     scheduler.register("slow", [7], reminder => {
       _ = tasks.sleep(2m)
@@ -405,7 +391,7 @@ test "the mail server isn't blamed for a reminder that midnight interrupted" {
 test "a handler doesn't start if midnight comes while it waits for its turn" {
   var sent = History()
   (office, estate) = (chicago(), two_undecided())
-  set_clock("2027-02-28T23:59:59.999-06:00")
+  set_clock(moment("2027-02-28T23:59:59.999-06:00"))
   simulate(only: [], () => with_scheduler(office, (edit scheduler) => {
     scheduler.register("email", [7], reminder => {
       if office.to_local(Clock.now()).date > reminder.deadline.date { panic("it started late") }
@@ -417,7 +403,7 @@ test "a handler doesn't start if midnight comes while it waits for its turn" {
 
 test "a waiting handler sends nothing if the machine sleeps until after the deadline" {
   var sent = History()
-  set_clock("2027-02-26T17:00:00-06:00")
+  set_clock(moment("2027-02-26T17:00:00-06:00"))
 
   // The machine wakes a moment after midnight, or days after, with 1.5 seconds of the wait left.
   Clock.jump_after(1.5s, each(55h - 1.5s, 5 * 24h))
@@ -435,11 +421,11 @@ test "a waiting handler sends nothing if the machine sleeps until after the dead
 
 test "a waiting handler carries on if the machine wakes in time" {
   var sent = History()
-  set_clock("2027-02-26T17:00:00-06:00")
+  set_clock(moment("2027-02-26T17:00:00-06:00"))
   Clock.jump_after(30s, 55h - 5m)
   with_scheduler(chicago(), (edit scheduler) => {
     scheduler.register("slow", [7], _ => _ = tasks.sleep(2m))
-    expect describe(scheduler.run_due(two_undecided(), edit sent)) == "sent sent"
+    expect describe(scheduler.run_due(two_undecided(), edit sent)) == "sent, sent"
   })
 }
 
@@ -453,7 +439,7 @@ fn when_stopped(zone_name: Str, deadline: Str, started: Str) -> Text {
   }
 
   var sent = History()
-  set_clock(started)
+  set_clock(moment(started))
   with_scheduler(office, (edit scheduler) => {
     scheduler.register(
       "slow",
@@ -487,28 +473,28 @@ test when_stopped {
 
 test "a canceled run stops, and leaves the rest due" {
   var sent = History()
-  set_clock("2027-02-21T09:00:00-06:00")
+  set_clock(moment("2027-02-21T09:00:00-06:00"))
   with_scheduler(chicago(), (edit scheduler) => {
     scheduler.register("slow", [7], _ => _ = tasks.sleep(2m))
     attempts = tasks.limit_waits(1m, () => scheduler.run_due(two_undecided(), edit sent))
     expect describe(attempts) == "interrupted"
-    expect describe(scheduler.run_due(two_undecided(), edit sent)) == "sent sent"
+    expect describe(scheduler.run_due(two_undecided(), edit sent)) == "sent, sent"
   })
 }
 
 type Interruption = nothing | midnight | machine_sleeps | caller_cancels
-type Ending = returns | breaks | panics
+
+table Ending | outcome: Str {
+  returns    | "sent"
+  breaks     | "the mail server is down"
+  panics     | "the handler panicked"
+}
 
 test "the outcome says what happened, however a handler ends after an interruption" {
   (interruption, ending) = (each(Interruption.all), each(Ending.all))
   if ending is :panics { sim.allow_panics(2) }
-  set_clock(
-    if interruption is :midnight {
-      "2027-02-28T23:59:00-06:00"
-    } else {
-      "2027-02-28T09:00:00-06:00"
-    }
-  )
+  started = if interruption is :midnight { "23:59" } else { "09:00" }
+  set_clock(moment("2027-02-28T{started}:00-06:00"))
   if interruption is :machine_sleeps { Clock.jump_after(1m, 24h) }
   patience = if interruption is :caller_cancels { 1m } else { forever }
 
@@ -521,9 +507,8 @@ test "the outcome says what happened, however a handler ends after an interrupti
     })
 
     attempts = tasks.limit_waits(patience, () => scheduler.run_due(two_undecided(), edit sent))
-    uninterrupted = if ending is :returns { "sent sent" } else { "failed failed" }
     expect describe(attempts)
-      == if interruption is :nothing { uninterrupted } else { "interrupted" }
+      == if interruption is :nothing { "{ending.outcome}, {ending.outcome}" } else { "interrupted" }
   })
 }
 
@@ -538,7 +523,7 @@ test "a handler needs a name of its own, and a day to run on" {
 test "a deadline on the calendar's last day gets its reminder" {
   var estate = two_undecided(), sent = History()
   _ = estate.add_notice("far", date("9999-12-30"), :days(1))
-  set_clock("2027-03-01T09:00:00-06:00")
+  set_clock(moment("2027-03-01T09:00:00-06:00"))
   with_scheduler(chicago(), (edit scheduler) => {
     scheduler.register("email", [3_000_000], mail)
     expect describe(scheduler.run_due(estate, edit sent)) == "sent"
@@ -549,7 +534,7 @@ test "a deadline on the calendar's last day gets its reminder" {
 fn reminded_in_auckland(now: Str) -> Text {
   var sent = History()
   office = tzdata.load("Pacific/Auckland") else panic("tzdata has Auckland")
-  set_clock(now)
+  set_clock(moment(now))
   attempts = with_scheduler(office, (edit scheduler) => {
     scheduler.register("mail", [0], mail)
     scheduler.run_due(lind("9999-03-31"), edit sent)

@@ -1,10 +1,18 @@
+import clock { FakeClock }
 import time { Date }
 import ./estate { Estate }
 import ./family { Heir }
 import ./fractions { Fraction }
 import ./gifts { Gift }
 
+with Clock = FakeClock.new()
+
 pub fn date(text: Str) -> Date { Date.parse(text) else panic("{text} isn't a date") }
+
+pub fn moment(text: Str) -> Moment { time.parse(text) else panic("{text} isn't a time") }
+
+// A test that calls this needs a FakeClock too.
+pub fn set_clock(now: Moment) { Clock.ms += (now - Clock.now()).ms() }
 
 // The first estate in README.md, unless it's given other parents for Cal, or another share for Ann
 // and Bo. The deadline for disclaimers is 2027-02-28.

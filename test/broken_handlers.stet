@@ -1,9 +1,10 @@
 // Runs handlers that break in ways that only the built package shows, and then one that works.
 
-import disclaimers { Attempt, Estate, Fraction, Gift, Heir, History, Reminder }
+import disclaimers { Estate, Fraction, Gift, Heir, History, Reminder }
 import tasks
 import time { Date }
 import zone { Zone }
+import /tests/outcomes { describe }
 
 // allow(may-not-terminate): it's meant to run out of stack
 fn bottomless(depth: Int) -> Int {
@@ -42,14 +43,6 @@ fn misbehave(fault: Fault, reminder: Reminder) {
   }
 }
 
-fn describe(attempt: Attempt) -> Text {
-  match attempt.outcome {
-    :sent => "sent"
-    :failed(e) => "{e.reason}"
-    :interrupted => "interrupted"
-  }
-}
-
 fn main() {
   will = [Gift { share: Fraction(1, 1), takers: ["Sam"] }]
   estate = Estate("Okafor", time.date(Clock.now()), [Heir { name: "Sam" }], will)
@@ -60,7 +53,7 @@ fn main() {
     outcomes = disclaimers.with_scheduler(Zone.new_utc(), (edit scheduler) => {
       scheduler.register("broken", [365], reminder => misbehave(fault, reminder), max_wait: 1s)
       scheduler.register("works", [365], _ => {})
-      scheduler.run_due(estate, edit sent).map(describe).join(", ")
+      describe(scheduler.run_due(estate, edit sent))
     })
 
     if Clock.monotonic() - started >= 30s { panic("the handler that {fault} wasn't stopped") }

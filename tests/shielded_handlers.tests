@@ -2,13 +2,14 @@
 // 2027-02-28.
 
 import clock { FakeClock }
-import disclaimers { Attempt, History }
+import disclaimers { History }
 import random
 import sim
 import tasks
 import time
 import zone { Zone }
-import /src/helpers { date, estate_left_to }
+import /src/helpers { date, estate_left_to, set_clock }
+import ./outcomes { describe }
 
 shared port Mail = Outbox { send, times }
 
@@ -40,24 +41,14 @@ fn send_after(wait: Duration, shield: Shield) {
 
 fn midnight() -> Moment { date("2027-03-01").start_of_day() }
 
-fn set_clock(now: Moment) { Clock.ms += (now - Clock.now()).ms() }
-
 // Runs a handler that waits, and then one that sends at once. Returns their outcomes.
 fn run(wait: Duration, shield: Shield, max_wait: Duration = 5m) -> Text {
   var sent = History()
   disclaimers.with_scheduler(Zone.new_utc(), (edit scheduler) => {
     scheduler.register("slow", [0], _ => send_after(wait, shield), max_wait: max_wait)
     scheduler.register("quick", [0], _ => Mail.send(Clock.now()))
-    scheduler.run_due(estate_left_to(["Sam"]), edit sent).map(describe).join(", ")
+    describe(scheduler.run_due(estate_left_to(["Sam"]), edit sent))
   })
-}
-
-fn describe(attempt: Attempt) -> Text {
-  match attempt.outcome {
-    :sent => "sent"
-    :failed(e) => "{e.reason}"
-    :interrupted => "interrupted"
-  }
 }
 
 test "a handler that's waiting at midnight sends nothing, even if the wait is shielded" {
