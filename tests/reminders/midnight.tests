@@ -5,7 +5,8 @@ import disclaimers { History }
 import tasks
 import time
 import tzdata
-import /src/helpers { date, lind, moment, set_clock }
+import zone { Zone }
+import /src/helpers { date, estate_left_to, lind, moment, set_clock }
 import /tests/outcomes { describe }
 import ./office { Mail, Outbox, chicago, mail, two_undecided }
 
@@ -61,6 +62,26 @@ test "a handler doesn't start if midnight comes while it waits for its turn" {
     scheduler.register("email", [7], reminder => {
       if office.to_local(Clock.now()).date > reminder.deadline.date { panic("it started late") }
     })
+
+    expect not scheduler.run_due(estate, edit sent).is_empty()
+  }))
+}
+
+test "in any order of tasks, a handler starts before midnight, and can't wait beyond it" {
+  estate = estate_left_to(["Ann", "Bo"], died: "2026-06-03")
+  midnight = estate.disclaimer_deadline.start_of_day() + 24h
+  Clock.ms = (midnight - each(1ms, 10ms, 50ms, 1s, 1m)).ms()
+  pause = each(0ms, 5ms, 2m)
+
+  var sent = History()
+  simulate(only: [], () => disclaimers.with_scheduler(Zone.new_utc(), (edit scheduler) => {
+    for name in ["calendar", "email"] {
+      scheduler.register(name, [0], _ => {
+        if Clock.now() >= midnight { panic("a handler started after its deadline") }
+        if Clock.now() + tasks.deadline_left() > midnight { panic("a handler may wait too long") }
+        _ = tasks.sleep(pause)
+      })
+    }
 
     expect not scheduler.run_due(estate, edit sent).is_empty()
   }))

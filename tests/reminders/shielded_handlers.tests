@@ -9,7 +9,7 @@ import tasks
 import time
 import zone { Zone }
 import /src/helpers { date, estate_left_to, set_clock }
-import ./outcomes { describe }
+import /tests/outcomes { describe }
 
 shared port Mail = Outbox { send, times }
 

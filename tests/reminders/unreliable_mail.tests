@@ -1,7 +1,6 @@
 // Runs the reminders through the last days of a deadline, while the mail loses and delays calls and
 // the clock jumps.
 
-import clock { FakeClock }
 import disclaimers { Attempt, Deadline, History }
 import error
 import tasks
@@ -69,25 +68,4 @@ test "whatever the mail does, no reminder is late or repeated, and a failed one 
     days_sent = successes(earlier, deadline)
     expect days_sent.count(days => days > 0) <= 1 and days_sent.count(days => days == 0) <= 1
   }
-}
-
-test "in any order of tasks, a handler starts before midnight, and can't wait beyond it"
-    with Clock = FakeClock.new() {
-  estate = estate_left_to(["Ann", "Bo"], died: "2026-06-03")
-  midnight = estate.disclaimer_deadline.start_of_day() + 24h
-  Clock.ms = (midnight - each(1ms, 10ms, 50ms, 1s, 1m)).ms()
-  pause = each(0ms, 5ms, 2m)
-
-  var sent = History()
-  simulate(only: [], () => disclaimers.with_scheduler(Zone.new_utc(), (edit scheduler) => {
-    for name in ["calendar", "email"] {
-      scheduler.register(name, [0], _ => {
-        if Clock.now() >= midnight { panic("a handler started after its deadline") }
-        if Clock.now() + tasks.deadline_left() > midnight { panic("a handler may wait too long") }
-        _ = tasks.sleep(pause)
-      })
-    }
-
-    expect not scheduler.run_due(estate, edit sent).is_empty()
-  }))
 }
