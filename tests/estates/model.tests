@@ -1,7 +1,9 @@
 // Compares the package with a slow model that follows the spec's words, on small tangled families.
 
 import big { Nat }
-import disclaimers { Deadline, Estate, Fraction, Gift, Heir, Refusal, Share, Standing, Taker }
+import disclaimers {
+  Deadline, Estate, Fraction, Gift, Heir, Refusal, Share, Standing, Taker, Timing,
+}
 import random
 import time { Date }
 import /src/fractions
@@ -31,6 +33,10 @@ fn Model.last_day(self) -> Date {
   months = @death.year * 12 + @death.month - 1 + 9
   (year, month) = (months / 12, months % 12 + 1)
   Date { year, month, day: min(@death.day, time.days_in_month(year, month)) }
+}
+
+fn Model.timing(self, dated: Date) -> Timing {
+  if dated <= @last_day() { :timely } else { :late }
 }
 
 fn Model.timely_parts(self, heir: Str) -> List<Part> {
@@ -202,7 +208,28 @@ fn is_kept(before: Share, shares: [Share]) -> Bool {
   now.numerator.mul(was.denominator).compare(was.numerator.mul(now.denominator)) >= 0
 }
 
-test "the shares, standings and deadlines agree with the model after every entry" (seed: u64) {
+// Each trial chooses how much weight to add for parts.
+table EntryKind | weight: Size {
+  predeceased   | 1
+  whole         | 3
+  new_heir      | 1
+  notice        | 1
+  correction    | 1
+  part          | 0
+}
+
+// An estate and its model, in which the same random entries are made.
+data Trial {
+  estate: Estate,
+  model: Model,
+  rng: random.Rng,
+  rarity: Size,
+  kinds: List<EntryKind>,  // One that's listed more often is drawn more often.
+  part_delay: Int,
+  notice_delay: Int,
+}
+
+fn Trial.new(seed: u64) -> Trial {
   var rng = random.new(seed)
   rarity = 2 + rng.below(3)
   var model = random_model(rarity, edit rng)
@@ -212,93 +239,108 @@ test "the shares, standings and deadlines agree with the model after every entry
   }
 
   // Some estates have no parts, some have a few, and some have little else.
-  kinds = 7 + [0, 3, 20][rng.below(3)]
+  var kinds = EntryKind.all.flat_map(kind => List.filled(kind.weight, kind))
+  kinds.grow_by([0, 3, 20][rng.below(3)], :part)
 
   // In some the parts are mostly late, and in some the notices leave room for a later death.
   (part_delay, notice_delay) = (3 * rng.below(2), 20 * rng.below(2))
-  var estate = model.estate()
-  expect estate.shares() == model.shares()
+  Trial { estate: model.estate(), model, rng, rarity, kinds, part_delay, notice_delay }
+}
 
+fn Trial.record_predeceased(edit self, heir: Str) {
+  @estate.record_predeceased(heir)
+  @model.dead.push(heir)
+}
+
+fn Trial.disclaim(edit self, heir: Str) {
+  dated = days_after(@model.last_day(), @rng.below(7) - 2)
+  if @model.dead.has(heir) {
+    expect @estate.disclaim(heir, dated) fails :heir_predeceased(_)
+  } else {
+    expect @estate.disclaim(heir, dated) == @model.timing(dated)
+    @model.disclaimers.push((heir, dated))
+  }
+}
+
+fn Trial.disclaim_part(edit self, heir: Str) {
+  dated = days_after(@model.last_day(), @rng.below(7) - 4 + @part_delay)
+  part = Part { heir, sixths: @rng.below(8), dated }
+  fraction = Fraction(u64(part.sixths), 6)
+  if @model.refusal(part) is some(reason) {
+    expect @estate.disclaim_part(heir, fraction, dated) fails refusal and refusal == reason
+  } else {
+    expect @estate.disclaim_part(heir, fraction, dated) == @model.timing(dated)
+    if part.sixths == 6 { @model.disclaimers.push((heir, dated)) } else { @model.parts.push(part) }
+  }
+}
+
+fn Trial.add_heir(edit self) {
+  if @model.heirs.size == names.size { return }
+  found = @model.next_heir(@rarity, edit @rng)
+  @model.heirs.push(found)
+  if @model.first_stranded() is some(name) {
+    expect @estate.add_heir(found) fails :could_never_take(refused) and refused == name
+    _ = @model.heirs.pop()
+  } else {
+    @estate.add_heir(found)
+  }
+}
+
+fn Trial.add_notice(edit self, notice: Str) {
+  days = 270 + @rng.below(7)
+  dated = days_after(@model.death, @notice_delay)
+  _ = @estate.add_notice(notice, dated, :days(days - @notice_delay))
+  closes = days_after(@model.death, days)
+  @model.notices.push(dated)
+  @model.windows.push(Deadline { subject: :creditor_window(notice), date: closes })
+}
+
+fn Trial.correct_death(edit self) {
+  // The deadline mostly moves among the disclaimers, but sometimes the death does.
+  near = if @rng.below(8) == 0 { @model.last_day() } else { @model.death }
+  died = days_after(near, @rng.below(9) - 4)
+  corrected = Model { ..@model, death: died }
+  if @model.earliest_entry() is some(earliest) and earliest < died {
+    expect @estate.correct_death(died) fails :earlier_entry(dated) and dated == earliest
+  } else if names.filter_map(name => corrected.first_misfit(name)).first() is some(reason) {
+    expect @estate.correct_death(died) fails refusal and refusal == reason
+  } else {
+    expect @estate.correct_death(died) == corrected.last_day()
+    @model = corrected
+  }
+}
+
+fn Trial.expect_agreement(self) {
+  expect @estate.shares() == @model.shares()
+  expect @estate.died == @model.death and @estate.deadlines() == @model.deadlines()
+  for heir in @model.heirs {
+    expect @estate.standing(heir.name) == @model.standing(heir.name)
+  }
+}
+
+test "the shares, standings and deadlines agree with the model after every entry" (seed: u64) {
+  var trial = Trial(seed)
+  trial.expect_agreement()
   for step in 0..40 {
-    var before = estate.shares()
-    (death, last_day) = (model.death, model.last_day())
-    heir = names[rng.below(model.heirs.size)]
-    match rng.below(kinds) {
-      0 => {
-        estate.record_predeceased(heir)
-        model.dead.push(heir)
-      }
-      1 | 2 | 3 => {
-        dated = days_after(last_day, rng.below(7) - 2)
-        if model.dead.has(heir) {
-          expect estate.disclaim(heir, dated) fails :heir_predeceased(_)
-        } else {
-          expect estate.disclaim(heir, dated) == if dated <= last_day { :timely } else { :late }
-          model.disclaimers.push((heir, dated))
-        }
-      }
-      4 => if model.heirs.size < names.size {
-        found = model.next_heir(rarity, edit rng)
-        model.heirs.push(found)
-        if model.first_stranded() is some(name) {
-          expect estate.add_heir(found) fails :could_never_take(refused) and refused == name
-          _ = model.heirs.pop()
-        } else {
-          estate.add_heir(found)
-          before.clear()  // Anyone may lose to an heir who is found later.
-        }
-      }
-      5 => {
-        days = 270 + rng.below(7)
-        dated = days_after(death, notice_delay)
-        _ = estate.add_notice("{step}", dated, :days(days - notice_delay))
-        model.notices.push(dated)
-        model.windows.push(Deadline {
-          subject: :creditor_window("{step}"),
-          date: days_after(death, days),
-        })
-      }
-      6 => {
-        // The deadline mostly moves among the disclaimers, but sometimes the death does.
-        died = days_after(if rng.below(8) == 0 { last_day } else { death }, rng.below(9) - 4)
-        corrected = Model { ..model, death: died }
-        if model.earliest_entry() is some(earliest) and earliest < died {
-          expect estate.correct_death(died) fails :earlier_entry(dated) and dated == earliest
-        } else if names.filter_map(name => corrected.first_misfit(name)).first() is some(reason) {
-          expect estate.correct_death(died) fails refusal and refusal == reason
-        } else {
-          expect estate.correct_death(died) == corrected.last_day()
-          model = corrected
-          before.clear()  // Anyone may lose if a disclaimer becomes late.
-        }
-      }
-      else => {
-        dated = days_after(last_day, rng.below(7) - 4 + part_delay)
-        part = Part { heir, sixths: rng.below(8), dated }
-        fraction = Fraction(u64(part.sixths), 6)
-        if model.refusal(part) is some(reason) {
-          expect estate.disclaim_part(heir, fraction, part.dated) fails refusal
-            and refusal == reason
-        } else {
-          expect estate.disclaim_part(heir, fraction, part.dated)
-            == if part.dated <= last_day { :timely } else { :late }
-          if part.sixths == 6 {
-            model.disclaimers.push((heir, part.dated))
-          } else {
-            model.parts.push(part)
-          }
-        }
-      }
+    shares = trial.estate.shares()
+    (family_size, death) = (trial.model.heirs.size, trial.model.death)
+    heir = names[trial.rng.below(family_size)]
+    kind = trial.kinds[trial.rng.below(trial.kinds.size)]
+    match kind {
+      :predeceased => trial.record_predeceased(heir)
+      :whole => trial.disclaim(heir)
+      :part => trial.disclaim_part(heir)
+      :new_heir => trial.add_heir()
+      :notice => trial.add_notice("{step}")
+      :correction => trial.correct_death()
     }
 
-    after = estate.shares()
-    expect after == model.shares()
-    expect estate.died == model.death and estate.deadlines() == model.deadlines()
-    for person in model.heirs {
-      expect estate.standing(person.name) == model.standing(person.name)
-    }
+    trial.expect_agreement()
 
-    // Nobody loses by what another heir does.
-    expect before.all(share => share.taker == :heir(heir) or is_kept(share, after))
+    // Nobody loses by what another heir does, though anyone may by a new heir or a new deadline.
+    if trial.model.heirs.size == family_size and trial.model.death == death {
+      after = trial.estate.shares()
+      expect shares.all(share => share.taker == :heir(heir) or is_kept(share, after))
+    }
   }
 }
