@@ -160,6 +160,18 @@ test "an impossible or repeated notice is refused" {
   expect estate.windows.size == 1
 }
 
+test "a repeated heir or notice, or a dead heir's disclaimer, is refused in these words" {
+  var estate = okafor()
+  estate.record_predeceased("Bo")
+  _ = estate.add_notice("published", date("2026-07-01"), :months(4))
+  expect estate.add_heir(Heir { name: "Cal", parents: ["Bo"] }) fails refusal
+    and "{refusal}" == "Cal is listed twice"
+  expect estate.disclaim("Bo", date("2026-12-01")) fails refusal
+    and "{refusal}" == "Bo died before the decedent, and so can't disclaim"
+  expect estate.add_notice("published", date("2026-07-08"), :months(4)) fails refusal
+    and "{refusal}" == "there's already a notice called published"
+}
+
 test "deadlines are listed by date, without the heirs who have nothing to decide" {
   var estate = reyes()
   _ = estate.add_notice("mailed", date("2027-02-01"), :days(60))

@@ -132,6 +132,21 @@ test "an heir whose last part or whole disclaimer becomes late is left with thei
   expect describe_shares(estate) == "Sam 1/3, Ann 1/4, Bo 1/3, Cal 1/12"
 }
 
+test "a late part and a later whole disclaimer become timely in turn, and then late again" {
+  var estate = okafor()
+  _ = estate.disclaim("Ann", date("2027-03-05"))
+  _ = estate.disclaim_part("Ann", Fraction(1, 4), date("2027-03-02"))
+  expect estate.standing("Ann") == :disclaimed_late(date("2027-03-02"))
+  for (died, standing, shares) in [
+    ("2026-06-03", "partly_disclaimed(1/4)", "Sam 1/3, Ann 1/4, Bo 1/3, Cal 1/12"),
+    ("2026-06-05", "disclaimed(2027-03-05)", "Sam 1/3, Bo 1/3, Cal 1/3"),
+    ("2026-05-31", "disclaimed_late(2027-03-02)", "Sam 1/3, Ann 1/3, Bo 1/3"),
+  ] {
+    _ = estate.correct_death(date(died))
+    expect "{estate.standing("Ann")}" == standing and describe_shares(estate) == shares
+  }
+}
+
 test "a correction is refused if it would make timely a part that doesn't fit" {
   var estate = okafor()
   (dated, sixths) = each(("2027-03-02", 1), ("2027-03-01", 5))

@@ -60,6 +60,17 @@ test "a part reaches a new heir, and gives way to a death or a whole disclaimer"
   expect describe_shares(estate) == "Bo 1/2, Cal 1/4, Dee 1/4"
 }
 
+test "a child of two heirs takes through each of them" {
+  var estate = okafor()
+  estate.add_heir(Heir { name: "Dee", parents: ["Ann", "Bo"] })
+  _ = estate.disclaim("Ann", december_1)
+  expect describe_shares(estate) == "Sam 1/3, Bo 1/3, Cal 1/6, Dee 1/6"
+  _ = estate.disclaim_part("Bo", Fraction(1, 2), december_1)
+  expect describe_shares(estate) == "Sam 1/3, Bo 1/6, Cal 1/6, Dee 1/3"
+  estate.record_predeceased("Bo")
+  expect describe_shares(estate) == "Sam 1/3, Cal 1/6, Dee 1/2"
+}
+
 test "nothing that's disclaimed comes back, so part of an estate can be unclaimed" {
   var estate = estate_left_to(["Sam", "Bo"])
   _ = estate.disclaim_part("Sam", Fraction(1, 2), december_1)

@@ -1,19 +1,23 @@
 // Which reminders fall due on which days, and what they say.
 
 import clock { FakeClock }
-import disclaimers { Deadline, Fraction, History, Reminder }
+import disclaimers { Deadline, Fraction, Heir, History, Reminder }
 import time { Date }
-import /src/helpers { date, describe_shares, estate_left_to, moment, set_clock }
+import /src/helpers { date, describe_shares, estate_left_to, lind, moment, set_clock }
 import /tests/outcomes { describe }
-import ./office { Mail, Outbox, chicago, days_reminded, mail, two_undecided }
+import ./office { Mail, Outbox, chicago, days_reminded, mail, mailed_on, two_undecided }
 
 with Mail = Outbox {}, Clock = FakeClock.new()
 
 test "a handler needs a name of its own, and a day to run on" {
   disclaimers.with_scheduler(chicago(), (edit scheduler) => {
-    scheduler.register("email", [7], mail)
-    expect scheduler.register("email", [1], mail) fails :duplicate_handler("email")
-    expect scheduler.register("fax", [], mail) fails :no_reminder_days("fax")
+    scheduler.register("mail", [30], mail)
+    expect scheduler.register("mail", [1], mail) fails refusal
+      and refusal == :duplicate_handler("mail")
+      and "{refusal}" == "there's already a handler called mail"
+    expect scheduler.register("fax", [], mail) fails refusal
+      and refusal == :no_reminder_days("fax")
+      and "{refusal}" == "the handler fax has no days to run on"
   })
 }
 
@@ -42,6 +46,40 @@ test "each handler hears once of each deadline that's near" {
     "Okafor: Sam may disclaim until 2027-02-28 (7 days left)",
     "Okafor: Bo may disclaim until 2027-02-28 (7 days left)",
   ]
+}
+
+test "on one date, windows come first as entered, and none is taken for the heir of its name" {
+  var estate = lind(), sent = History()
+  _ = estate.add_notice("Sam", date("2026-10-13"), :months(4))
+  _ = estate.add_notice("mailed", date("2027-01-14"), :days(30))
+  expect mailed_on("2027-02-01", estate, edit sent) == [
+    "Lind: the creditor window (Sam) closes on 2027-02-13 (12 days left)",
+    "Lind: the creditor window (mailed) closes on 2027-02-13 (12 days left)",
+    "Lind: Sam may disclaim until 2027-02-13 (12 days left)",
+  ]
+
+  expect mailed_on("2027-02-01", estate, edit sent).is_empty()
+}
+
+test "a new heir and a new handler get just the reminders that they've missed" {
+  var estate = lind(), sent = History()
+  expect mailed_on("2027-02-01", estate, edit sent)
+    == ["Lind: Sam may disclaim until 2027-02-13 (12 days left)"]
+
+  estate.add_heir(Heir { name: "Eve", parents: ["Sam"] })
+  disclaimers.with_scheduler(chicago(), (edit scheduler) => {
+    for name in ["mail", "fax"] { scheduler.register(name, [30], mail) }
+    set_clock(moment("2027-02-02T09:00:00-06:00"))
+    attempts = scheduler.run_due(estate, edit sent)
+    expect attempts.map(attempt => "{attempt.handler}, {attempt.reminder}") == [
+      "fax, Lind: Sam may disclaim until 2027-02-13 (11 days left)",
+      "mail, Lind: Eve may disclaim until 2027-02-13 (11 days left)",
+      "fax, Lind: Eve may disclaim until 2027-02-13 (11 days left)",
+    ]
+
+    set_clock(moment("2027-02-03T09:00:00-06:00"))
+    expect scheduler.run_due(estate, edit sent).is_empty()
+  })
 }
 
 test "a handler runs for each of its days" {

@@ -1,7 +1,7 @@
 // Histories that are shared, saved and loaded, or were written by a wrong clock.
 
 import clock { FakeClock }
-import disclaimers { History }
+import disclaimers { Estate, History }
 import json
 import /src/helpers { date, estate_left_to, lind, moment, set_clock }
 import /tests/outcomes { describe }
@@ -33,6 +33,34 @@ test "a saved history knows which of one day's reminders came last" {
   }
 
   expect mailed_on("2027-02-01", estate, edit sent).is_empty()
+}
+
+fn lind_with_notice(dated: Str) -> Estate {
+  var estate = lind()
+  _ = estate.add_notice("published", date(dated), :months(4))
+  estate
+}
+
+test "a window that's entered again with another date is given afresh, and is saved once" {
+  var sent = History()
+  (first, moved) = (lind_with_notice("2026-10-10"), lind_with_notice("2026-10-20"))
+  expect mailed_on("2027-02-01", first, edit sent) == [
+    "Lind: the creditor window (published) closes on 2027-02-10 (9 days left)",
+    "Lind: Sam may disclaim until 2027-02-13 (12 days left)",
+  ]
+
+  expect mailed_on("2027-02-02", moved, edit sent)
+    == ["Lind: the creditor window (published) closes on 2027-02-20 (18 days left)"]
+  expect mailed_on("2027-02-03", first, edit sent)
+    == ["Lind: the creditor window (published) closes on 2027-02-10 (7 days left)"]
+  expect mailed_on("2027-02-04", first, edit sent).is_empty()
+
+  entries = [
+    `[{"estate":"Lind","deadline":{"subject":{"disclaimer":"Sam"},"date":"2027-02-13"},"handler":"mail"},"2027-02-01"]`,
+    `[{"estate":"Lind","deadline":{"subject":{"creditor_window":"published"},"date":"2027-02-10"},"handler":"mail"},"2027-02-03"]`,
+  ]
+
+  expect json.encode(sent) == "\{\"last_sent\":[{entries.join(",")}]}"
 }
 
 const history_with_two_dates = `{"last_sent":[[{"estate":"Lind","deadline":{"subject":{"disclaimer":"Sam"},"date":"2027-02-13"},"handler":"mail"},"2027-02-01"],[{"estate":"Lind","deadline":{"subject":{"disclaimer":"Sam"},"date":"2027-02-28"},"handler":"mail"},"2027-02-07"]]}`

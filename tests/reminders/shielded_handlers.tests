@@ -67,6 +67,13 @@ test "a shielded handler that outlasts its max_wait doesn't hold up the next" {
   expect Mail.times() is [quick] and quick - started <= 11s
 }
 
+test "a shielded handler that finishes soon after its max_wait has sent, and the next follows" {
+  started = midnight() - 15h
+  set_clock(started)
+  expect run(3s, :uncanceled, max_wait: 1s) == "sent, sent"
+  expect Mail.times() == [started + 3s, started + 3s]
+}
+
 test "a cleanup that runs out of time isn't taken for a success" {
   sim.allow_panics(1)
   set_clock(midnight() - 15h)
