@@ -64,9 +64,9 @@ pub type Estate {
   claim every name: Text {
     @family.has(name) or not (@predeceased.has(name) or @disclaimers.has(name) or @parts.has(name))
   }
-  // No late part is counted, and every timely one is.
+  // Each part is timely or late by the deadline as it now stands.
   claim every heir: Text {
-    if @parts.get(heir) is some(theirs) { theirs.go_by(@disclaimer_deadline) }
+    if @parts.get(heir) is some(theirs) { theirs.is_split_at(@disclaimer_deadline) }
   }
   // Nothing on record is dated before the death.
   claim every dated: Date {
@@ -282,7 +282,7 @@ pub fn Estate.disclaim_part(edit self, heir: Str, fraction: Fraction, dated: Dat
       or given.is_zero()
       or given.is_above_one()
       or is_timely_part
-        and (had.counted.any(part => part.dated == dated)
+        and (had.timely.any(part => part.dated == dated)
           or total.is_above_one()
           or total.is_below_one()
             and was is :eligible | :disclaimed_late(_)
@@ -293,14 +293,14 @@ pub fn Estate.disclaim_part(edit self, heir: Str, fraction: Fraction, dated: Dat
   // A late part, or a fraction of 1, gives the standing that a whole disclaimer would.
   claim if succeeds and not is_timely_part {
     @known_standing(heir) == (old self).standing_after(heir, dated)
-      and @parts_of(heir).counted == had.counted
+      and @parts_of(heir).timely == had.timely
       and @parts_of(heir).total == had.total
   }
 
   // Timely parts add up, and at 1 they count as a whole disclaimer on the latest one's date.
   claim if succeeds and is_timely_part {
     now = @parts_of(heir)
-    ratios.of(now.total).equals(total) and now.counted == had.counted + [Part { fraction, dated }]
+    ratios.of(now.total).equals(total) and now.timely == had.timely + [Part { fraction, dated }]
   }
 
   claim if succeeds and is_timely_part and total.is_below_one() {
@@ -341,13 +341,13 @@ pub fn Estate.disclaim_part(edit self, heir: Str, fraction: Fraction, dated: Dat
 
   if fractions.compare_to_one(fraction) == 0 { return @disclaim(heir, dated) }
   if @timing(dated) is :late {
-    @parts.get_or_insert_by(heir, () => Parts()).set_aside(Part { fraction, dated })
+    @parts.get_or_insert_by(heir, () => Parts()).add_late(Part { fraction, dated })
     return :late
   }
 
   var theirs = @parts_of(heir)
-  theirs.add(Part { fraction, dated })
-  prove theirs.counts_none_after(@disclaimer_deadline)
+  theirs.add_timely(Part { fraction, dated })
+  prove theirs.is_split_at(@disclaimer_deadline)
   prove if was is :disclaimed(whole) { @disclaimers.get(heir) == whole }
   prove if @disclaimers.get(heir) is some(whole) and whole <= @disclaimer_deadline {
     was == :disclaimed(whole)
@@ -437,8 +437,8 @@ pub fn Estate.correct_death(edit self, died: Date) -> Date fails Refusal {
   if @earliest_entry() is some(dated) and dated < died { fail Refusal.earlier_entry(dated) }
 
   if deadline != @disclaimer_deadline {
-    recounted = @recounted_parts(deadline)
-    partly_disclaimed = @partly_disclaimed_with(recounted, deadline)
+    resplit = @resplit_parts(deadline)
+    partly_disclaimed = @partly_disclaimed_with(resplit, deadline)
     prove if @keeps_every_timing(deadline) {
       partly_disclaimed.size <= @partly_disclaimed.size
     } by {
@@ -447,7 +447,7 @@ pub fn Estate.correct_death(edit self, died: Date) -> Date fails Refusal {
     }
 
     if partly_disclaimed.size > max_partly_disclaimed { fail Refusal.too_many_partly_disclaimed }
-    @parts = recounted
+    @parts = resplit
     @partly_disclaimed = partly_disclaimed
     @disclaimer_deadline = deadline
   }
@@ -456,47 +456,46 @@ pub fn Estate.correct_death(edit self, died: Date) -> Date fails Refusal {
   deadline
 }
 
-// Returns everyone's parts as they'd count by this deadline. It fails for the first heir, as
+// Returns everyone's parts as this deadline would split them. It fails for the first heir, as
 // they're listed, whose timely parts don't fit.
-fn Estate.recounted_parts(self, deadline: Date) -> Map<Text, Parts> {
+fn Estate.resplit_parts(self, deadline: Date) -> Map<Text, Parts> {
   claim if @keeps_every_timing(deadline) { succeeds }
   claim if succeeds {
     every heir: Text {
       if @parts.get(heir) is some(before) {
-        result.get(heir) is some(theirs) and theirs.is_recount_of(before, deadline)
+        result.get(heir) is some(theirs) and theirs.is_resplit_of(before, deadline)
       } else {
         not result.has(heir)
       }
     }
   }
 
-  var recounted = Map<Text, Parts>()
+  var resplit = Map<Text, Parts>()
   heirs = @family.names()
   for at, heir in heirs {
     invariant every name: Text {
       if heirs[..at].has(name) and @parts.get(name) is some(before) {
-        recounted.get(name) is some(theirs) and theirs.is_recount_of(before, deadline)
+        resplit.get(name) is some(theirs) and theirs.is_resplit_of(before, deadline)
       } else {
-        not recounted.has(name)
+        not resplit.has(name)
       }
     }
 
     theirs = @parts.get(heir) else continue
-    prove if @keeps_timing(heir, deadline) { theirs.go_by(deadline) }
-    recounted[heir] = theirs.recounted(heir, deadline)
+    prove if @keeps_timing(heir, deadline) { theirs.is_split_at(deadline) }
+    resplit[heir] = theirs.resplit(heir, deadline)
   }
 
-  recounted
+  resplit
 }
 
-fn Estate.partly_disclaimed_with(self, recounted: Map<Text, Parts>, deadline: Date) -> Set<Text> {
+fn Estate.partly_disclaimed_with(self, resplit: Map<Text, Parts>, deadline: Date) -> Set<Text> {
   claim every heir: Text {
-    result.has(heir)
-      == (recounted.get(heir) is some(theirs) and @takes_less(heir, theirs, deadline))
+    result.has(heir) == (resplit.get(heir) is some(theirs) and @takes_less(heir, theirs, deadline))
   }
 
   var heirs = Set<Text>()
-  for heir, theirs in recounted {
+  for heir, theirs in resplit {
     if @takes_less(heir, theirs, deadline) { heirs.add(heir) }
   }
 
@@ -713,7 +712,7 @@ spec fn Estate.rule(self) -> Succession {
 fn Estate.interest(self, heir: Str) -> Interest {
   if @is_passed_over(heir) { return :passed_over }
   theirs = @parts.get(heir) else return :intact
-  if theirs.counted.is_empty() { :intact } else { :partly_disclaimed(theirs.total) }
+  if theirs.timely.is_empty() { :intact } else { :partly_disclaimed(theirs.total) }
 }
 
 fn Estate.timing(self, dated: Date) -> Timing {
@@ -728,8 +727,8 @@ fn Estate.known_standing(self, heir: Str) -> Standing {
     :predeceased => @predeceased.has(heir)
     :disclaimed(dated) => dated <= @disclaimer_deadline
     :partly_disclaimed(total) => @parts.get(heir) is some(theirs)
-      and ratios.of(total).equals(parts.sum_of(theirs.counted))
-      and theirs.counts_all_until(@disclaimer_deadline)
+      and ratios.of(total).equals(parts.sum_of(theirs.timely))
+      and theirs.is_split_at(@disclaimer_deadline)
     :eligible | :disclaimed_late(_) => every dated: Date {
       if @has_disclaimer_dated(heir, dated) { dated > @disclaimer_deadline }
     }
@@ -741,7 +740,7 @@ fn Estate.known_standing(self, heir: Str) -> Standing {
     if @takes_less(heir, theirs, @disclaimer_deadline) { return :partly_disclaimed(theirs.total) }
     is_out = @takes_nothing(heir, theirs, @disclaimer_deadline)
     earliest =
-      earlier(earliest, if is_out { theirs.completed_on() } else { theirs.first_set_aside() })
+      earlier(earliest, if is_out { theirs.completed_on() } else { theirs.first_late_date() })
   }
 
   dated = earliest else return :eligible
@@ -757,7 +756,7 @@ fn Estate.takes_nothing(self, heir: Str, theirs: Parts, deadline: Date) -> Bool 
 
 // True if the heir would be partly disclaimed, with these parts and this deadline.
 fn Estate.takes_less(self, heir: Str, theirs: Parts, deadline: Date) -> Bool {
-  not theirs.counted.is_empty() and not @takes_nothing(heir, theirs, deadline)
+  not theirs.timely.is_empty() and not @takes_nothing(heir, theirs, deadline)
 }
 
 fn earlier(one: Date?, other: Date?) -> Date? {
