@@ -1,0 +1,108 @@
+// Where each heir stands, given all that is on record about them.
+
+part of estate
+
+import bytes { Bytes }
+import json { Json }
+
+pub type Timing = timely | late
+
+// An heir who is `:eligible` or `:disclaimed_late` takes whatever comes to them.
+pub type Standing =
+  | eligible
+  | predeceased
+  | disclaimed(Date)
+  | disclaimed_late(Date)
+  | partly_disclaimed(Fraction)  // This holds the total of their timely parts.
+
+// An importer can't print a type by its parts if it holds a Fraction. This gives a LogLine because
+// a log would put a Text in quotes.
+pub Standing is Shown {
+  fn text(self) -> LogLine {
+    match self {
+      :eligible => "eligible"
+      :predeceased => "predeceased"
+      :disclaimed(dated) => "disclaimed({dated})"
+      :disclaimed_late(dated) => "disclaimed_late({dated})"
+      :partly_disclaimed(total) => "partly_disclaimed({fractions.in_full(total)})"
+    }
+  }
+}
+
+// A type that has its own text needs a line for each format that's to write its parts.
+pub Standing is Json, Bytes
+
+pub fn Estate.standing(self, heir: Str) -> Standing fails Refusal {
+  claim if @family.has(heir) { succeeds and result == @known_standing(heir) } else { fails }
+
+  _ = @family.position_of(heir)
+  @known_standing(heir)
+}
+
+fn Estate.known_standing(self, heir: Str) -> Standing {
+  claim (result is :partly_disclaimed(_)) == @partly_disclaimed.has(heir)
+
+  // However the deadline has moved, no late disclaimer is honored, and no timely one is ignored.
+  claim match result {
+    :predeceased => @predeceased.has(heir)
+    :disclaimed(dated) => dated <= @disclaimer_deadline
+    :partly_disclaimed(total) => @parts.get(heir) is some(theirs)
+      and ratios.of(total).equals(parts.sum_of(theirs.timely))
+      and theirs.is_split_at(@disclaimer_deadline)
+    :eligible | :disclaimed_late(_) => every dated: Date {
+      if @has_disclaimer_dated(heir, dated) { dated > @disclaimer_deadline }
+    }
+  }
+
+  if @predeceased.has(heir) { return :predeceased }
+  var earliest = @disclaimers.get(heir)
+  if @parts.get(heir) is some(theirs) {
+    if @takes_less(heir, theirs, @disclaimer_deadline) { return :partly_disclaimed(theirs.total) }
+    is_out = @takes_nothing(heir, theirs, @disclaimer_deadline)
+    earliest =
+      earlier(earliest, if is_out { theirs.completed_on() } else { theirs.first_late_date() })
+  }
+
+  dated = earliest else return :eligible
+  if @timing(dated) is :timely { :disclaimed(dated) } else { :disclaimed_late(dated) }
+}
+
+fn Estate.is_passed_over(self, heir: Str) -> Bool {
+  claim result
+    == (@predeceased.has(heir)
+      or @disclaimers.get(heir) is some(dated) and dated <= @disclaimer_deadline
+      or @parts.get(heir) is some(theirs) and not ratios.of(theirs.total).is_below_one())
+
+  @known_standing(heir) is :predeceased | :disclaimed(_)
+}
+
+fn Estate.interest(self, heir: Str) -> Interest {
+  if @is_passed_over(heir) { return :passed_over }
+  theirs = @parts.get(heir) else return :intact
+  if theirs.timely.is_empty() { :intact } else { :partly_disclaimed(theirs.total) }
+}
+
+// True if the heir would be passed over, with these parts and this deadline.
+fn Estate.takes_nothing(self, heir: Str, theirs: Parts, deadline: Date) -> Bool {
+  @predeceased.has(heir)
+    or @disclaimers.get(heir) is some(dated) and dated <= deadline
+    or fractions.compare_to_one(theirs.total) == 0
+}
+
+// True if the heir would be partly disclaimed, with these parts and this deadline.
+fn Estate.takes_less(self, heir: Str, theirs: Parts, deadline: Date) -> Bool {
+  not theirs.timely.is_empty() and not @takes_nothing(heir, theirs, deadline)
+}
+
+fn Estate.timing(self, dated: Date) -> Timing {
+  if dated <= @disclaimer_deadline { :timely } else { :late }
+}
+
+fn earlier(one: Date?, other: Date?) -> Date? {
+  claim result == one or result == other
+  claim every given in [one, other] {
+    if given is some(dated) { result is some(first) and first <= dated }
+  }
+
+  if one is some(a) and other is some(b) and b < a { other } else { one else other }
+}
