@@ -46,8 +46,7 @@ pub type Estate {
   // No more than ten heirs are ever partly disclaimed.
   claim @partly_disclaimed.size <= 10
   claim every heir: Text {
-    @partly_disclaimed.has(heir)
-      == (@parts.get(heir) is some(theirs) and @takes_less(heir, theirs, @disclaimer_deadline))
+    @partly_disclaimed.has(heir) == (@interest(heir) is :partly_disclaimed(_))
   }
   // A gift's takers are positions in the family, and each always stands for the same person.
   claim every gift in @gifts {

@@ -147,6 +147,9 @@ pub fn Parts.has_timely_one_dated(self, dated: Date) -> Bool {
   @timely.any(part => part.dated == dated)
 }
 
+// True if the timely parts total 1.
+pub fn Parts.is_complete(self) -> Bool { fractions.compare_to_one(@total) == 0 }
+
 // Returns the latest timely part's date if they total 1, and otherwise none.
 pub fn Parts.completed_on(self) -> Date? {
   claim (result is none) == ratios.of(@total).is_below_one()
@@ -154,5 +157,5 @@ pub fn Parts.completed_on(self) -> Date? {
     @timely.any(part => part.dated == latest) and @timely.all(part => part.dated <= latest)
   }
 
-  if fractions.compare_to_one(@total) == 0 { @timely.map(part => part.dated).max() } else { none }
+  if @is_complete() { @timely.map(part => part.dated).max() } else { none }
 }

@@ -91,12 +91,12 @@ fn Estate.resplit_parts(self, deadline: Date) -> Map<Text, Parts> {
 
 fn Estate.partly_disclaimed_with(self, resplit: Map<Text, Parts>, deadline: Date) -> Set<Text> {
   claim every heir: Text {
-    result.has(heir) == (resplit.get(heir) is some(theirs) and @takes_less(heir, theirs, deadline))
+    result.has(heir) == (@interest_with(heir, resplit.get(heir), deadline) is :partly_disclaimed(_))
   }
 
   var heirs = Set<Text>()
   for heir, theirs in resplit {
-    if @takes_less(heir, theirs, deadline) { heirs.add(heir) }
+    if @interest_with(heir, theirs, deadline) is :partly_disclaimed(_) { heirs.add(heir) }
   }
 
   heirs

@@ -141,9 +141,9 @@ pub fn Estate.disclaim_part(edit self, heir: Str, fraction: Fraction, dated: Dat
 
   prove if was is :disclaimed_late(late) { late > @disclaimer_deadline }
   prove if theirs.completed_on() is some(latest) { latest <= @disclaimer_deadline }
-  if theirs.completed_on() is not none {
+  if @interest_with(heir, theirs, @disclaimer_deadline) is :passed_over {
     @partly_disclaimed.swap_remove(heir)
-  } else if not @is_passed_over(heir) and not @partly_disclaimed.has(heir) {
+  } else if not @partly_disclaimed.has(heir) {
     if @partly_disclaimed.size == max_partly_disclaimed { fail Refusal.too_many_partly_disclaimed }
     @partly_disclaimed.add(heir)
   }

@@ -32,6 +32,30 @@ pub Standing is Shown {
 // A type that has its own text needs a line for each format that's to write its parts.
 pub Standing is Json, Bytes
 
+// This alone decides whether an heir is passed over or partly disclaimed. It's given their parts
+// and the deadline, so that an entry can ask what would follow before it changes either.
+fn Estate.interest_with(self, heir: Str, parts_given: read Parts?, deadline: Date) -> Interest {
+  has_disclaimed = @disclaimers.get(heir) is some(dated) and dated <= deadline
+  if has_disclaimed or @predeceased.has(heir) { return :passed_over }
+  theirs = parts_given else return :intact
+  if theirs.timely.is_empty() { return :intact }
+  if theirs.is_complete() { :passed_over } else { :partly_disclaimed(theirs.total) }
+}
+
+fn Estate.interest(self, heir: Str) -> Interest {
+  @interest_with(heir, @parts.get(heir), @disclaimer_deadline)
+}
+
+fn Estate.is_passed_over(self, heir: Str) -> Bool {
+  claim result
+    == (@predeceased.has(heir)
+      or @disclaimers.get(heir) is some(dated) and dated <= @disclaimer_deadline
+      or @parts.get(heir) is some(theirs) and not ratios.of(theirs.total).is_below_one())
+  claim result == (@known_standing(heir) is :predeceased | :disclaimed(_))
+
+  @interest(heir) is :passed_over
+}
+
 pub fn Estate.standing(self, heir: Str) -> Standing fails Refusal {
   claim if @family.has(heir) { succeeds and result == @known_standing(heir) } else { fails }
 
@@ -39,6 +63,7 @@ pub fn Estate.standing(self, heir: Str) -> Standing fails Refusal {
   @known_standing(heir)
 }
 
+// Adds the reason and the date to an heir's interest.
 fn Estate.known_standing(self, heir: Str) -> Standing {
   claim (result is :partly_disclaimed(_)) == @partly_disclaimed.has(heir)
 
@@ -55,43 +80,15 @@ fn Estate.known_standing(self, heir: Str) -> Standing {
   }
 
   if @predeceased.has(heir) { return :predeceased }
-  var earliest = @disclaimers.get(heir)
-  if @parts.get(heir) is some(theirs) {
-    if @takes_less(heir, theirs, @disclaimer_deadline) { return :partly_disclaimed(theirs.total) }
-    is_out = @takes_nothing(heir, theirs, @disclaimer_deadline)
-    earliest =
-      earlier(earliest, if is_out { theirs.completed_on() } else { theirs.first_late_date() })
+  theirs = @parts.get(heir)
+  parts_dated = match @interest(heir) {
+    :partly_disclaimed(total) => return :partly_disclaimed(total)
+    :passed_over => theirs?.completed_on()
+    :intact => theirs?.first_late_date()
   }
 
-  dated = earliest else return :eligible
+  dated = earlier(@disclaimers.get(heir), parts_dated) else return :eligible
   if @timing(dated) is :timely { :disclaimed(dated) } else { :disclaimed_late(dated) }
-}
-
-fn Estate.is_passed_over(self, heir: Str) -> Bool {
-  claim result
-    == (@predeceased.has(heir)
-      or @disclaimers.get(heir) is some(dated) and dated <= @disclaimer_deadline
-      or @parts.get(heir) is some(theirs) and not ratios.of(theirs.total).is_below_one())
-
-  @known_standing(heir) is :predeceased | :disclaimed(_)
-}
-
-fn Estate.interest(self, heir: Str) -> Interest {
-  if @is_passed_over(heir) { return :passed_over }
-  theirs = @parts.get(heir) else return :intact
-  if theirs.timely.is_empty() { :intact } else { :partly_disclaimed(theirs.total) }
-}
-
-// True if the heir would be passed over, with these parts and this deadline.
-fn Estate.takes_nothing(self, heir: Str, theirs: Parts, deadline: Date) -> Bool {
-  @predeceased.has(heir)
-    or @disclaimers.get(heir) is some(dated) and dated <= deadline
-    or fractions.compare_to_one(theirs.total) == 0
-}
-
-// True if the heir would be partly disclaimed, with these parts and this deadline.
-fn Estate.takes_less(self, heir: Str, theirs: Parts, deadline: Date) -> Bool {
-  not theirs.timely.is_empty() and not @takes_nothing(heir, theirs, deadline)
 }
 
 fn Estate.timing(self, dated: Date) -> Timing {
