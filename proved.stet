@@ -1,5 +1,6 @@
 // The rules that compare one course of events with another. Each function makes the real calls, and
-// is proved to return true. Nothing imports this file.
+// is proved to return true. Nothing imports this file. Most go by way of one lemma: where each heir
+// has the same interest, the shares are the same.
 
 import time { Date }
 import ./src/deadlines { Period }
@@ -11,6 +12,10 @@ pub fn late_disclaimer_changes_no_share(before: Estate, heir: Str, dated: Date) 
 
   var after = copy before
   _ = after.disclaim(heir, dated) catch _ {}
+  prove if dated > before.disclaimer_deadline { after.shares() == before.shares() } by {
+    estate.same_interests_give_same_shares(after, before)
+  }
+
   after.shares() == before.shares()
 }
 
@@ -38,6 +43,10 @@ pub fn timely_disclaimer_is_like_dying_first(before: Estate, heir: Str, dated: D
   var disclaimed = copy before, predeceased = copy before
   _ = disclaimed.disclaim(heir, dated)
   predeceased.record_predeceased(heir) catch _ { return false }
+  prove if dated <= before.disclaimer_deadline { disclaimed.shares() == predeceased.shares() } by {
+    estate.same_interests_give_same_shares(disclaimed, predeceased)
+  }
+
   disclaimed.shares() == predeceased.shares()
 }
 
@@ -53,7 +62,9 @@ pub fn last_part_is_like_dying_first(
   var disclaimed = copy before, predeceased = copy before
   _ = disclaimed.disclaim_part(heir, fraction, dated)
   predeceased.record_predeceased(heir) catch _ { return false }
-  disclaimed.standing(heir) is not :disclaimed(_) or disclaimed.shares() == predeceased.shares()
+  if disclaimed.standing(heir) is not :disclaimed(_) { return true }
+  proof estate.same_interests_give_same_shares(disclaimed, predeceased)
+  disclaimed.shares() == predeceased.shares()
 }
 
 pub fn notice_changes_no_share(before: Estate, notice: Str, dated: Date, period: Period) -> Bool {

@@ -38,86 +38,21 @@ pub fn Estate.disclaim(edit self, heir: Str, dated: Date) -> Timing fails Refusa
   timing
 }
 
-// The standing that a whole disclaimer would give. The earliest counts, whether it's timely or
-// late, and whenever it was entered. Only a timely one overrides parts.
-spec fn Estate.standing_after(self, heir: Str, dated: Date) -> Standing {
-  was = @known_standing(heir)
-  earliest = match was {
-    :disclaimed(other) | :disclaimed_late(other) => if other < dated { other } else { dated }
-    :eligible | :predeceased | :partly_disclaimed(_) => dated
-  }
-
-  if earliest <= @disclaimer_deadline { return :disclaimed(earliest) }
-  if was is :partly_disclaimed(_) { was } else { :disclaimed_late(earliest) }
-}
-
 // Records that an heir disclaims a fraction of everything that would come to them, and says whether
 // it was in time. The fraction is of their entire interest, so their timely parts add up.
 pub fn Estate.disclaim_part(edit self, heir: Str, fraction: Fraction, dated: Date) -> Timing
     fails Refusal {
-  spec was = (old self).known_standing(heir)
-  spec had = (old self).parts_of(heir)
-  spec given = ratios.of(fraction)
-  spec total = ratios.of(had.total).plus(given)
-  spec is_timely_part = dated <= (old @disclaimer_deadline) and given.is_below_one()
+  spec was = old self
 
-  claim fails
-    == (not @family.has(heir)
-      or was is :predeceased
-      or dated < @died
-      or given.is_zero()
-      or given.is_above_one()
-      or is_timely_part
-        and (had.timely.any(part => part.dated == dated)
-          or total.is_above_one()
-          or total.is_below_one()
-            and was is :eligible | :disclaimed_late(_)
-            and (old @partly_disclaimed).size >= 10))
-  claim if fails { identical(self, old self) }
+  claim fails == was.refuses_part(heir, fraction, dated)
+  claim if fails { identical(self, was) }
   claim if succeeds { (result == :timely) == (dated <= @disclaimer_deadline) }
-
-  // A late part, or a fraction of 1, gives the standing that a whole disclaimer would.
-  claim if succeeds and not is_timely_part {
-    @known_standing(heir) == (old self).standing_after(heir, dated)
-      and @parts_of(heir).timely == had.timely
-      and @parts_of(heir).total == had.total
-  }
-
-  // Timely parts add up, and at 1 they count as a whole disclaimer on the latest one's date.
-  claim if succeeds and is_timely_part {
-    now = @parts_of(heir)
-    ratios.of(now.total).equals(total) and now.timely == had.timely + [Part { fraction, dated }]
-  }
-
-  claim if succeeds and is_timely_part and total.is_below_one() {
-    @known_standing(heir)
-      == if was is :disclaimed(_) { was } else { :partly_disclaimed(@parts_of(heir).total) }
-  }
-
-  claim if succeeds and is_timely_part and not total.is_below_one() {
-    @parts_of(heir).completed_on() is some(latest)
-      and @known_standing(heir) == (old self).standing_after(heir, latest)
-  }
-
-  // Every part is kept, even a late one.
-  claim if succeeds and given.is_below_one() {
-    every part: Part {
-      is_this_one = part.fraction == fraction and part.dated == dated
-      @times_entered(heir, part)
-        == (old self).times_entered(heir, part) + if is_this_one { 1 } else { 0 }
-    }
-  }
-
-  claim every anyone: Text {
-    whole = (old @disclaimers).get(anyone)
-    is_this_one = succeeds and anyone == heir and not given.is_below_one()
-    @disclaimers.get(anyone) == if is_this_one { earlier(whole, dated) } else { whole }
-  }
-
+  claim if succeeds { @has_counted_part(was, heir, fraction, dated) }
+  claim if succeeds { @has_kept_part(was, heir, fraction, dated) }
   claim every other: Text {
     other == heir
-      or @known_standing(other) == (old self).known_standing(other)
-        and @parts.get(other) == (old @parts).get(other)
+      or @known_standing(other) == was.known_standing(other)
+        and @parts.get(other) == was.parts.get(other)
   }
 
   @check_may_disclaim(heir, dated)
@@ -131,16 +66,9 @@ pub fn Estate.disclaim_part(edit self, heir: Str, fraction: Fraction, dated: Dat
     return :late
   }
 
+  // This is a copy, so that a refusal changes nothing.
   var theirs = @parts_of(heir)
   theirs.add_timely(Part { fraction, dated })
-  prove theirs.is_split_at(@disclaimer_deadline)
-  prove if was is :disclaimed(whole) { @disclaimers.get(heir) == whole }
-  prove if @disclaimers.get(heir) is some(whole) and whole <= @disclaimer_deadline {
-    was == :disclaimed(whole)
-  }
-
-  prove if was is :disclaimed_late(late) { late > @disclaimer_deadline }
-  prove if theirs.completed_on() is some(latest) { latest <= @disclaimer_deadline }
   if @interest_with(heir, theirs, @disclaimer_deadline) is :passed_over {
     @partly_disclaimed.swap_remove(heir)
   } else if not @partly_disclaimed.has(heir) {
@@ -148,14 +76,7 @@ pub fn Estate.disclaim_part(edit self, heir: Str, fraction: Fraction, dated: Dat
     @partly_disclaimed.add(heir)
   }
 
-  spec added = theirs
   @parts[heir] = theirs
-  prove identical(@parts_of(heir), added)
-  prove (added.completed_on() is none) == total.is_below_one()
-  prove if added.completed_on() is some(latest) {
-    @known_standing(heir) == (old self).standing_after(heir, latest)
-  }
-
   :timely
 }
 
@@ -166,6 +87,89 @@ fn Estate.check_may_disclaim(self, heir: Str, dated: Date) {
 }
 
 fn Estate.parts_of(self, heir: Str) -> Parts { @parts.get(heir) else Parts() }
+
+// The rest of this file is the rules that the claims above name. None of it runs.
+
+// The standing that a whole disclaimer would give. The earliest counts, whether it's timely or
+// late, and whenever it was entered. Only a timely one overrides parts.
+spec fn Estate.standing_after(self, heir: Str, dated: Date) -> Standing {
+  was = @known_standing(heir)
+  earliest = match was {
+    :disclaimed(other) | :disclaimed_late(other) => if other < dated { other } else { dated }
+    :eligible | :predeceased | :partly_disclaimed(_) => dated
+  }
+
+  if earliest <= @disclaimer_deadline { return :disclaimed(earliest) }
+  if was is :partly_disclaimed(_) { was } else { :disclaimed_late(earliest) }
+}
+
+spec fn Estate.refuses_part(self, heir: Str, fraction: Fraction, dated: Date) -> Bool {
+  (standing, theirs, given) = (@known_standing(heir), @parts_of(heir), ratios.of(fraction))
+  total = ratios.of(theirs.total).plus(given)
+  is_repeated = theirs.timely.any(part => part.dated == dated)
+  makes_eleventh = total.is_below_one()
+    and standing is :eligible | :disclaimed_late(_)
+    and @partly_disclaimed.size >= 10
+
+  not @family.has(heir)
+    or standing is :predeceased
+    or dated < @died
+    or given.is_zero()
+    or given.is_above_one()
+    or dated <= @disclaimer_deadline
+      and given.is_below_one()
+      and (is_repeated or total.is_above_one() or makes_eleventh)
+}
+
+// True if the heir's timely parts and standing are what this part should make of those in `was`.
+spec fn Estate.has_counted_part(
+  self,
+  was: Estate,
+  heir: Str,
+  fraction: Fraction,
+  dated: Date,
+) -> Bool {
+  (had, now, standing) = (was.parts_of(heir), @parts_of(heir), @known_standing(heir))
+
+  // A late part, or a fraction of 1, gives the standing that a whole disclaimer would.
+  if dated > was.disclaimer_deadline or not ratios.of(fraction).is_below_one() {
+    return standing == was.standing_after(heir, dated)
+      and now.timely == had.timely
+      and now.total == had.total
+  }
+
+  // Timely parts add up, and at 1 they count as a whole disclaimer on the latest one's date.
+  total = ratios.of(had.total).plus(ratios.of(fraction))
+  before = was.known_standing(heir)
+  ratios.of(now.total).equals(total)
+    and now.timely == had.timely + [Part { fraction, dated }]
+    and if total.is_below_one() {
+      standing == if before is :disclaimed(_) { before } else { :partly_disclaimed(now.total) }
+    } else {
+      now.completed_on() is some(latest) and standing == was.standing_after(heir, latest)
+    }
+}
+
+// True if this part is all that the heir has added to the record in `was`, even if it's late. A
+// fraction of 1 is kept as a whole disclaimer.
+spec fn Estate.has_kept_part(
+  self,
+  was: Estate,
+  heir: Str,
+  fraction: Fraction,
+  dated: Date,
+) -> Bool {
+  is_whole = not ratios.of(fraction).is_below_one()
+  (every part: Part {
+    is_this_one = not is_whole and part.fraction == fraction and part.dated == dated
+    @times_entered(heir, part) == was.times_entered(heir, part) + if is_this_one { 1 } else { 0 }
+  })
+    and every anyone: Text {
+      had = was.disclaimers.get(anyone)
+      @disclaimers.get(anyone)
+        == if is_whole and anyone == heir { earlier(had, dated) } else { had }
+    }
+}
 
 spec fn Estate.times_entered(self, heir: Str, part: Part) -> Int {
   if @parts.get(heir) is some(theirs) { theirs.times_entered(part) } else { 0 }
