@@ -5,9 +5,9 @@ part of disclaimers
 import error
 import runs
 import tasks
-import time { Date }
 import zone { Zone }
 import ./src/history { Series }
+import ./src/midnight { has_ended, runs_out_with_day }
 import ./src/watchdog
 
 // `days_left` is 0 on the day of the deadline.
@@ -182,7 +182,7 @@ fn Registration.run_if_due(self, series: Series, time_zone: Zone, edit sent: His
   if not history.is_due(sent, series, @days_before, today) { return none }
 
   // After 9999, `today` stays at the calendar's last day.
-  limit = time_left(series.deadline.date, time_zone, now)
+  limit = midnight.time_left(series.deadline.date, time_zone, now)
   if limit <= 0s { return none }
 
   days_left = series.deadline.date.day_number() - today.day_number()
@@ -284,40 +284,4 @@ fn why_stopped(stop: tasks.StopReport, max_wait: Duration) -> error.Error {
 // The handler may have sent something before it was cut short.
 fn too_slow(max_wait: Duration) -> error.Error {
   error.outcome_unknown("the handler ran past its max_wait of {max_wait}", :timed_out, :app)
-}
-
-fn time_left(deadline: Date, time_zone: Zone, now: Moment) -> Duration {
-  claim runs_out_with_day(result, now, deadline, time_zone)
-
-  // `Zone.start_of_day` needs the next day, which 9999-12-31 doesn't have. So this tries each of
-  // the zone's offsets in turn, from a time at which it can't yet be midnight anywhere.
-  midnight_utc = deadline.start_of_day() + 24h
-  var since = midnight_utc - 8 * 24h
-  loop {
-    invariant every earlier: Moment {
-      if earlier < since { not has_ended(deadline, earlier, time_zone) }
-    }
-
-    end = max(since, midnight_utc - 1s * time_zone.offset_at(since).seconds)
-    change = time_zone.next_change(since) else return end - now
-    if end < change { return end - now }
-    since = change
-  }
-}
-
-// True if `limit`, counted from `now`, ends at the first instant at which `day` has ended.
-spec fn runs_out_with_day(limit: Duration, now: Moment, day: Date, time_zone: Zone) -> Bool {
-  has_ended(day, now + limit, time_zone) and every earlier: Moment {
-    if earlier < now + limit { not has_ended(day, earlier, time_zone) }
-  }
-}
-
-// This goes by what the zone's clocks show, and not by a Date, since there's none after 9999.
-spec fn has_ended(day: Date, now: Moment, time_zone: Zone) -> Bool {
-  // Wherever the calendar has a later day, that's the same as the local date's being later.
-  claim if 0 < day.year < 9999 and time.min_millis <= now.ms() <= time.max_millis {
-    result == (time_zone.to_local(now).date > day)
-  }
-
-  now + 1s * time_zone.offset_at(now).seconds >= day.start_of_day() + 24h
 }

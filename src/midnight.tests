@@ -1,5 +1,5 @@
 import tzdata
-import ./src/helpers { date }
+import ./helpers { date }
 
 // These zones skip a day, change their clocks at or just after midnight, or are far from UTC.
 test "each day ends where the next starts, and the last as the one before it did" {
