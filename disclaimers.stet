@@ -3,7 +3,7 @@
 
 pub module
 
-part reminders
+part attempts, reminders
 
 import ./src/deadlines
 import ./src/division

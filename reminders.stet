@@ -1,4 +1,5 @@
-// Holds the firm's reminder handlers, and runs the ones that are due.
+// Holds the firm's reminder handlers, and runs the ones that are due. attempts.stet has the limits
+// on each call of a handler.
 
 part of disclaimers
 
@@ -8,7 +9,6 @@ import tasks
 import zone { Zone }
 import ./src/history { Series }
 import ./src/midnight { has_ended, runs_out_with_day }
-import ./src/watchdog
 
 // `days_left` is 0 on the day of the deadline.
 pub data Reminder { estate: Text, deadline: Deadline, days_left: Size }
@@ -85,7 +85,7 @@ pub fn Scheduler.register(
 // isn't sent stays due, so the next call tries it again, unless its deadline has passed.
 pub fn Scheduler.run_due(self, estate: Estate, edit sent: History) -> List<Attempt>
     uses Clock, tasks {
-  claim before Registration.run_within(_, reminder, started, limit) {
+  claim before Registration.run_with_clock_checks(_, reminder, started, limit) {
     reminder.estate == estate.name
       and estate.is_deadline(reminder.deadline)
       and Clock.now returned started
@@ -106,11 +106,11 @@ pub fn Scheduler.run_due(self, estate: Estate, edit sent: History) -> List<Attem
   }
 
   // No call of a handler goes around the checks on the time, or runs outside a task of its own.
-  claim never uses Registration.run_watched except [Registration.run_within]
-  claim never uses Registration.outcome_before except [Registration.run_watched]
-  claim never uses Registration.run_isolated except [Registration.outcome_before]
-  claim never uses Registration.call_before except [Registration.run_isolated]
-  claim never uses Registration.call_handler except [Registration.call_before]
+  claim never uses Registration.run_with_forced_stop except [Registration.run_with_clock_checks]
+  claim never uses Registration.run_until_midnight except [Registration.run_with_forced_stop]
+  claim never uses Registration.run_within_max_wait except [Registration.run_until_midnight]
+  claim never uses Registration.call_unless_too_late except [Registration.run_within_max_wait]
+  claim never uses Registration.call_handler except [Registration.call_unless_too_late]
 
   history.restore(edit sent)
   var attempts = List<Attempt>()
@@ -132,7 +132,7 @@ fn is_canceled() -> Bool { tasks.is_canceled() }
 
 // This reads the clock for itself, since the handlers before it may have run past midnight.
 fn Registration.run_if_due(self, series: Series, time_zone: Zone, edit sent: History) -> Attempt? {
-  claim before Registration.run_within(_, reminder, started, limit) {
+  claim before Registration.run_with_clock_checks(_, reminder, started, limit) {
     Clock.now returned started
       and time_zone.to_local(started).date <= reminder.deadline.date
       and not has_ended(reminder.deadline.date, started, time_zone)
@@ -140,7 +140,7 @@ fn Registration.run_if_due(self, series: Series, time_zone: Zone, edit sent: His
   }
 
   // The handler is told the truth, and the attempt reports what it was told.
-  claim before Registration.run_within(_, reminder, started, _) {
+  claim before Registration.run_with_clock_checks(_, reminder, started, _) {
     today = time_zone.to_local(started).date
     reminder.estate == series.estate
       and reminder.deadline == series.deadline
@@ -148,7 +148,8 @@ fn Registration.run_if_due(self, series: Series, time_zone: Zone, edit sent: His
   }
 
   claim if result is some(attempt) {
-    attempt.handler == @name and Registration.run_within(reminder: attempt.reminder) called
+    attempt.handler == @name
+      and Registration.run_with_clock_checks(reminder: attempt.reminder) called
   }
 
   claim if not (result is some(attempt) and attempt.outcome is :sent) { identical(sent, old sent) }
@@ -164,7 +165,7 @@ fn Registration.run_if_due(self, series: Series, time_zone: Zone, edit sent: His
   }
 
   // The handler is tried exactly when it's due, and a success isn't repeated that day.
-  claim Registration.run_within.calls.size == if result is none { 0 } else { 1 }
+  claim Registration.run_with_clock_checks.calls.size == if result is none { 0 } else { 1 }
   claim any Clock.now returned now {
     today = time_zone.to_local(now).date
     is_in_time = every moment: Moment {
@@ -187,101 +188,7 @@ fn Registration.run_if_due(self, series: Series, time_zone: Zone, edit sent: His
 
   days_left = series.deadline.date.day_number() - today.day_number()
   reminder = Reminder { estate: series.estate, deadline: series.deadline, days_left }
-  outcome = @run_within(reminder, now, limit)
+  outcome = @run_with_clock_checks(reminder, now, limit)
   if outcome is :sent { history.record_sent(edit sent, series, today) }
   Attempt { handler: @name, reminder, outcome }
-}
-
-// The limit keeps a handler that started in time from waiting until it's too late, and sending
-// then.
-fn Registration.run_within(self, reminder: Reminder, started: Moment, limit: Duration) -> Outcome {
-  claim before Registration.run_watched(_, given, until) {
-    given == reminder and until == started + limit
-  }
-
-  end = started + limit
-  (outcome, _) = tasks.race(
-    () => @run_watched(reminder, end),
-    () => watchdog.watch_clock_until(end, @check_every),
-  )
-
-  outcome
-}
-
-// A handler that shields its waits is stopped by force. After its `max_wait` it has time to clean
-// up, but after `end` it has none, since it might send then.
-fn Registration.run_watched(self, reminder: Reminder, end: Moment) -> Outcome {
-  claim before Registration.outcome_before(_, given, until) { given == reminder and until == end }
-
-  patience = @max_wait + watchdog.cleanup_time
-  watchdog.run(end, patience, @check_every, () => @outcome_before(reminder, end)) catch stop {
-    if tasks.is_canceled() { return :interrupted }
-    :failed(if stop.reason is :panic { too_slow(@max_wait) } else { why_stopped(stop, @max_wait) })
-  }
-}
-
-fn Registration.outcome_before(self, reminder: Reminder, end: Moment) -> Outcome {
-  claim before Registration.run_isolated(_, given, until) { given == reminder and until == end }
-
-  // A handler may fail or panic just because its wait was canceled, so an interruption comes first.
-  ending = tasks.within(end - Clock.now(), () => @run_isolated(reminder, end))
-  :whole(outcome) = ending else return :interrupted
-  outcome
-}
-
-// Code that doesn't wait never notices a time limit, so it's stopped from outside. This leaves room
-// for a handler's cleanups.
-const time_to_stop = 10s
-
-// `stop_after_cancel` spares shielded work, so one stretch of computing has a limit too.
-fn handler_limits() -> tasks.Limits {
-  tasks.Limits {
-    stop_after_cancel: time_to_stop,
-    cpu: :per_slice(tasks.deadline_left() + time_to_stop),
-  }
-}
-
-// The handler gets a task of its own, so that a panic or an endless loop ends only this attempt.
-fn Registration.run_isolated(self, reminder: Reminder, end: Moment) -> Outcome {
-  claim before Registration.call_before(_, given, until) { given == reminder and until == end }
-
-  ending = tasks.within(@max_wait, () => {
-    tasks.isolated(limits: handler_limits(), () => @call_before(reminder, end))
-  }) catch stop {
-    return if tasks.is_canceled() { :interrupted } else { :failed(why_stopped(stop, @max_wait)) }
-  }
-
-  :whole(outcome) = ending else return :failed(too_slow(@max_wait))
-  outcome
-}
-
-fn Registration.call_before(self, reminder: Reminder, end: Moment) -> Outcome {
-  claim before Registration.call_handler(_, given) {
-    given == reminder and last Clock.now returned now and now < end
-  }
-
-  // Starting a task lets others run, so the clock is read again. Nothing may wait or start a task
-  // between this and the handler.
-  if Clock.now() >= end { return :interrupted }
-  @call_handler(reminder)
-}
-
-fn Registration.call_handler(self, reminder: Reminder) -> Outcome {
-  @handler(reminder) catch e { return :failed(e) }
-  :sent
-}
-
-// The handler may have sent something before it was stopped.
-fn why_stopped(stop: tasks.StopReport, max_wait: Duration) -> error.Error {
-  match stop.reason {
-    :panic | :memory => error.outcome_unknown("the handler panicked", :other, :app)
-    :cpu => too_slow(max_wait)
-    :canceled if stop.code is none => too_slow(max_wait)
-    else => error.outcome_unknown("the handler was stopped: {stop.reason}", :other, :app)
-  }
-}
-
-// The handler may have sent something before it was cut short.
-fn too_slow(max_wait: Duration) -> error.Error {
-  error.outcome_unknown("the handler ran past its max_wait of {max_wait}", :timed_out, :app)
 }

@@ -4,16 +4,10 @@
 // in the same unit of work does, so a second task keeps watch, and panics if it has to.
 
 import tasks
+import ./allowances { cleanup_time, time_to_return, turns_to_return }
 
-// Work that heeds a cancel needs a few turns to return, which usually take microseconds. Counting
-// them keeps a busy machine from being taken for a shield. The time is for work whose turns are
-// long.
-const turns_to_return = 100
-const time_to_return = 2s
-
-// Stet ends a cleanup's waits five seconds after a cancel, and doesn't count that as cutting it
-// short. This is less, so that work whose cleanup ran out of time can't seem to have succeeded.
-pub const cleanup_time = 4.5s
+// Work `:overran` if the watch stopped it. A limit further out, as on memory, may stop it too.
+pub type Stop = overran | other(tasks.StopReport)
 
 shared port Work = Progress { finish, is_finished }
 
@@ -28,12 +22,13 @@ fn Progress.is_finished(self) -> Bool { @has_finished }
 
 // Runs `work`, and fails if it has to be stopped. That's after `patience`, or once this task is
 // canceled and either `end` has come or `cleanup_time` has passed. So cancel this task at `end`.
+// `work` has to contain its own panics, as `tasks.isolated` does.
 pub fn run<R: Copy + Owned>(
   end: Moment,
   patience: Duration,
   check_every: Duration,
   work: concurrent fn() -> R,
-) -> R fails tasks.StopReport {
+) -> R fails Stop {
   tasks.isolated(() => {
     changed = tasks.Notify.new()
     with Work = Progress { changed } {
@@ -48,7 +43,10 @@ pub fn run<R: Copy + Owned>(
 
       answer
     }
-  })
+  }) catch report {
+    // The work contains its own panics, so this one came from `keep_watch`.
+    fail if report.reason is :panic { Stop.overran } else { Stop.other(report) }
+  }
 }
 
 fn keep_watch(changed: tasks.Notify, end: Moment, patience: Duration, check_every: Duration) {
