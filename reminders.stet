@@ -112,7 +112,7 @@ pub fn Scheduler.run_due(self, estate: Estate, edit sent: History) -> List<Attem
   claim never uses Registration.call_unless_too_late except [Registration.run_within_max_wait]
   claim never uses Registration.call_handler except [Registration.call_unless_too_late]
 
-  history.restore(edit sent)
+  history.build_index(edit sent)
   var attempts = List<Attempt>()
   for deadline in estate.deadlines() {
     for registration in @registrations {
@@ -132,6 +132,9 @@ fn is_canceled() -> Bool { tasks.is_canceled() }
 
 // This reads the clock for itself, since the handlers before it may have run past midnight.
 fn Registration.run_if_due(self, series: Series, time_zone: Zone, edit sent: History) -> Attempt? {
+  proved require history.has_index(sent)
+  claim history.has_index(sent)
+
   claim before Registration.run_with_clock_checks(_, reminder, started, limit) {
     Clock.now returned started
       and time_zone.to_local(started).date <= reminder.deadline.date
@@ -172,7 +175,7 @@ fn Registration.run_if_due(self, series: Series, time_zone: Zone, edit sent: His
       if moment <= now { not has_ended(series.deadline.date, moment, time_zone) }
     }
 
-    (result is not none) == (is_in_time and history.is_due(old sent, series, @days_before, today))
+    (result is not none) == (is_in_time and history.is_owed(old sent, series, @days_before, today))
       and if result is some(attempt) and attempt.outcome is :sent {
         history.sent_on(sent, series) == today
       }

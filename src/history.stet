@@ -17,13 +17,16 @@ fn Series.topic(self) -> Topic {
 // Save this between runs of the program, or each run will repeat the latest reminders. One History
 // can serve many estates, as long as their names differ.
 pub type History {
+  // The day of each success. This is all that's saved.
   last_sent: Map<Series, Date>,
-  // The date that each topic's latest success gave. No other success counts.
+  // An index, which finds a topic's latest success in `last_sent` by the date that it gave. No
+  // other success counts.
   last_given: Map<Topic, Date> = Map(),
 }
 
-// Reading this through a StandIn would stop the build of every importer that has accepted its saved
-// types, so `restore` does that work instead.
+// One map by topic would be simpler. But importers record this type as one that they save, so each
+// would have to run `stet accept` after any change to its fields, or to how it's read. That's why a
+// History is loaded without its index, and `build_index` adds it afterward.
 pub History is Json {
   is_saved = true
   skip last_given
@@ -31,10 +34,18 @@ pub History is Json {
 
 pub fn History.new() -> History { History { last_sent: Map() } }
 
-// Works out what counts in a History that has just been loaded, and leaves any other alone. Earlier
-// versions saved several dates for a topic. Only one that was sent after all the others is kept.
-pub fn restore(edit history: History) {
-  if history.last_given.size == history.last_sent.size { return }
+// Every success adds to the index, and nothing takes from it. So it's only empty beside some
+// successes in a History that has just been loaded.
+pub fn has_index(history: History) -> Bool {
+  history.last_sent.is_empty() or not history.last_given.is_empty()
+}
+
+// Does nothing if the History has its index. Earlier versions saved several dates for a topic. Only
+// one that was sent after all the others is kept.
+pub fn build_index(edit history: History) {
+  claim has_index(history)
+
+  if has_index(history) { return }
 
   var by_topic = Map<Topic, List<(Series, Date)>>()
   for series, sent in history.last_sent {
@@ -75,27 +86,19 @@ spec fn was_sent_between(history: History, series: Series, first_day: Int, last_
 // A reminder falls due on each of the days that `days_before` counts back from the deadline, and
 // stays due until one is sent. If several were missed, one makes up for them all. A success that's
 // dated after tomorrow came from a wrong clock, so it doesn't count.
+pub spec fn is_owed(history: History, series: Series, days_before: [Size], today: Date) -> Bool {
+  today <= series.deadline.date and any lead in days_before {
+    due_day = series.deadline.date.day_number() - lead
+    due_day <= today.day_number()
+      and not was_sent_between(history, series, due_day, today.day_number() + 1)
+  }
+}
+
+// Without its index, a History would seem to hold no success. So a caller has to prove that it's
+// there, and one that forgets `build_index` can't be released.
 pub fn is_due(history: History, series: Series, days_before: [Size], today: Date) -> Bool {
-  claim if today > series.deadline.date { not result }
-  claim if was_sent_between(history, series, today.day_number(), today.day_number() + 1) {
-    not result
-  }
-
-  // Whatever the History holds, only a success of today or tomorrow silences a reminder on its day.
-  claim every lead in days_before {
-    if today.day_number() + lead == series.deadline.date.day_number() {
-      result
-        or sent_on(history, series) is some(sent)
-          and 0 <= sent.day_number() - today.day_number() <= 1
-    }
-  }
-
-  claim result
-    == (today <= series.deadline.date and any lead in days_before {
-      due_day = series.deadline.date.day_number() - lead
-      due_day <= today.day_number()
-        and not was_sent_between(history, series, due_day, today.day_number() + 1)
-    })
+  proved require has_index(history)
+  claim result == is_owed(history, series, days_before, today)
 
   if today > series.deadline.date { return false }
   was_given = history.last_given.get(series.topic()) == series.deadline.date
@@ -108,8 +111,10 @@ pub fn is_due(history: History, series: Series, days_before: [Size], today: Date
   })
 }
 
+// The success takes the place of the topic's last one.
 pub fn record_sent(edit history: History, take series: Series, today: Date) {
-  claim sent_on(history, old series) == today
+  proved require has_index(history)
+  claim has_index(history) and sent_on(history, old series) == today
   claim every other: Series {
     other == old series
       or sent_on(history, other)

@@ -30,7 +30,7 @@ test days_sent {
 
 fn load(saved: Str) -> History {
   var history = json.decode<History>(saved)
-  restore(edit history)
+  build_index(edit history)
   history
 }
 
