@@ -80,14 +80,16 @@ fn Estate.known_standing(self, heir: Str) -> Standing {
   }
 
   if @predeceased.has(heir) { return :predeceased }
-  theirs = @parts.get(heir)
-  parts_dated = match @interest(heir) {
-    :partly_disclaimed(total) => return :partly_disclaimed(total)
-    :passed_over => theirs?.completed_on()
-    :intact => theirs?.first_late_date()
+  var earliest = @disclaimers.get(heir)
+  if @parts.get(heir) is some(theirs) {
+    match @interest_with(heir, theirs, @disclaimer_deadline) {
+      :partly_disclaimed(total) => return :partly_disclaimed(total)
+      :passed_over => earliest = earlier(earliest, theirs.completed_on())
+      :intact => earliest = earlier(earliest, theirs.first_late_date())
+    }
   }
 
-  dated = earlier(@disclaimers.get(heir), parts_dated) else return :eligible
+  dated = earliest else return :eligible
   if @timing(dated) is :timely { :disclaimed(dated) } else { :disclaimed_late(dated) }
 }
 
