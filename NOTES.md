@@ -27,8 +27,8 @@ None.
 10. No reminder runs after its deadline has passed, not even as a retry, or from a wait that's
     shielded from a cancel. However one handler ends, by failing, hanging or panicking, it holds up
     the others for no more than its `max_wait` and ten seconds each time, and every other reminder
-    that's due still has its turn while there's time. The only exceptions are the limits on handlers
-    that README.md gives.
+    that's due still has its turn while there's time. The only exceptions are those under "Limits on
+    handlers" in README.md.
 11. Each example in README.md builds in a program that imports the package, and prints what it
     shows.
 
@@ -66,8 +66,6 @@ Reminders
 - If several of a handler's reminder days were missed, one reminder makes up for them all.
 - An estate's reminders run in order of deadline, and each deadline's in the order that the handlers
   were registered.
-- `max_wait` is for each attempt. So by default a server that's stuck costs an hour for every twelve
-  reminders, and on a deadline's day that can use up the time that's left.
 - An attempt that midnight or a cancel cuts short is `:interrupted`, even if its handler then fails
   or panics. A handler that runs past its `max_wait` and then panics is reported as having panicked.
 - A handler that succeeds with none of its waits cut short is `:sent`, even if it ran past a limit.

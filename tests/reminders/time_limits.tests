@@ -39,6 +39,14 @@ test "a handler may take up to its max_wait, and is told of that limit if it nee
   })
 }
 
+test "register panics if max_wait or check_every isn't above zero" {
+  sim.allow_panics(1)
+  (check_every, max_wait) = each((0s, 5m), (-1s, 5m), (1s, 0s), (1s, -1s))
+  expect tasks.isolated(() => disclaimers.with_scheduler(chicago(), (edit scheduler) => {
+    scheduler.register("email", [7], _ => {}, check_every, max_wait)
+  })) fails tasks.StopReport { reason: :panic, .. }
+}
+
 test "a canceled run stops, and leaves the rest due" {
   var sent = History()
   set_clock(moment("2027-02-21T09:00:00-06:00"))
