@@ -4,7 +4,7 @@
 import disclaimers { Estate, Fraction }
 import random
 import time { Date }
-import /src/helpers { describe_estate, estate_left_to }
+import ../../src/helpers { describe_estate, estate_left_to }
 
 const heirs: List<Text> = List.filled_by(12, i => "{i + 1}")
 

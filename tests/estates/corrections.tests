@@ -2,7 +2,7 @@
 // 2026-05-31, and the deadline on 2027-02-28.
 
 import disclaimers { Denominator, Estate, Fraction }
-import /src/helpers { date, describe_shares, estate_left_to, okafor }
+import ../../src/helpers { date, describe_shares, estate_left_to, okafor }
 
 fn expect_same(estate: Estate, before: Estate) {
   expect estate.died == before.died and estate.disclaimer_deadline == before.disclaimer_deadline

@@ -6,7 +6,7 @@ import disclaimers {
 }
 import random
 import time { Date }
-import /src/fractions
+import ../../src/fractions
 
 const names: List<Text> = ["A", "B", "C", "D", "E", "F", "G", "H", "I", "J"]
 

@@ -2,7 +2,7 @@
 
 import disclaimers { Estate, Fraction, Heir }
 import time { Date }
-import /src/helpers { date, describe_shares, estate_left_to, okafor }
+import ../../src/helpers { date, describe_shares, estate_left_to, okafor }
 
 const december_1 = Date { year: 2026, month: 12, day: 1 }
 

@@ -3,7 +3,7 @@
 import disclaimers { Estate, Fraction, Heir }
 import random
 import time { Date }
-import /src/helpers { date, describe_estate, describe_shares, estate_left_to }
+import ../../src/helpers { date, describe_estate, describe_shares, estate_left_to }
 
 const heirs: List<Text> = List.filled_by(12, i => "{i + 1}")
 

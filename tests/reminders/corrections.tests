@@ -2,8 +2,8 @@
 
 import clock { FakeClock }
 import disclaimers { History }
-import /src/helpers { date, estate_left_to, lind, moment, okafor, set_clock }
-import /tests/outcomes { describe }
+import ../../src/helpers { date, estate_left_to, lind, moment, okafor, set_clock }
+import ../outcomes { describe }
 import ./office { Mail, Outbox, chicago, mail, mailed_on }
 
 with Mail = Outbox {}, Clock = FakeClock.new()

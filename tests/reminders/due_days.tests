@@ -3,8 +3,8 @@
 import clock { FakeClock }
 import disclaimers { Deadline, Fraction, Heir, History, Reminder }
 import time { Date }
-import /src/helpers { date, describe_shares, estate_left_to, lind, moment, set_clock }
-import /tests/outcomes { describe }
+import ../../src/helpers { date, describe_shares, estate_left_to, lind, moment, set_clock }
+import ../outcomes { describe }
 import ./office { Mail, Outbox, chicago, days_reminded, mail, mailed_on, two_undecided }
 
 with Mail = Outbox {}, Clock = FakeClock.new()

@@ -7,8 +7,8 @@ import error
 import sim
 import tasks
 import zone { Zone }
-import /src/helpers { estate_left_to, moment, set_clock }
-import /tests/outcomes { describe }
+import ../../src/helpers { estate_left_to, moment, set_clock }
+import ../outcomes { describe }
 import ./office { Mail, Outbox, chicago, mail, two_undecided }
 
 with Mail = Outbox {}, Clock = FakeClock.new()

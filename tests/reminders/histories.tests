@@ -3,8 +3,8 @@
 import clock { FakeClock }
 import disclaimers { Estate, History }
 import json
-import /src/helpers { date, estate_left_to, lind, moment, set_clock }
-import /tests/outcomes { describe }
+import ../../src/helpers { date, estate_left_to, lind, moment, set_clock }
+import ../outcomes { describe }
 import ./office { Mail, Outbox, chicago, days_reminded, mail, mailed_on, two_undecided }
 
 with Mail = Outbox {}, Clock = FakeClock.new()

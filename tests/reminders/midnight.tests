@@ -6,8 +6,8 @@ import tasks
 import time
 import tzdata
 import zone { Zone }
-import /src/helpers { date, estate_left_to, lind, moment, set_clock }
-import /tests/outcomes { describe }
+import ../../src/helpers { date, estate_left_to, lind, moment, set_clock }
+import ../outcomes { describe }
 import ./office { Mail, Outbox, chicago, mail, two_undecided }
 
 with Mail = Outbox {}, Clock = FakeClock.new()

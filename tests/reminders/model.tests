@@ -8,7 +8,7 @@ import json
 import random
 import time { Date }
 import zone { Zone }
-import /src/helpers { estate_left_to }
+import ../../src/helpers { estate_left_to }
 
 port Mail {
   send(handler: Str, reminder: Reminder) -> Bool

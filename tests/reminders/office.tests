@@ -5,7 +5,7 @@ import disclaimers { Estate, History, Reminder }
 import error
 import tzdata
 import zone { Zone }
-import /src/helpers { date, estate_left_to, moment, okafor, set_clock }
+import ../../src/helpers { date, estate_left_to, moment, okafor, set_clock }
 
 pub port Mail {
   send(text: Str) within 1m -> accepted | down

@@ -8,8 +8,8 @@ import sim
 import tasks
 import time
 import zone { Zone }
-import /src/helpers { date, estate_left_to, set_clock }
-import /tests/outcomes { describe }
+import ../../src/helpers { date, estate_left_to, set_clock }
+import ../outcomes { describe }
 
 shared port Mail = Outbox { send, times }
 

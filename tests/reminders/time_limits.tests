@@ -5,8 +5,8 @@ import disclaimers { History }
 import error
 import sim
 import tasks
-import /src/helpers { moment, set_clock }
-import /tests/outcomes { describe }
+import ../../src/helpers { moment, set_clock }
+import ../outcomes { describe }
 import ./office { Mail, Outbox, chicago, mail, two_undecided }
 
 with Mail = Outbox {}, Clock = FakeClock.new()

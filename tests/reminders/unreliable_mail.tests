@@ -6,7 +6,7 @@ import error
 import tasks
 import time { Date }
 import zone { Zone }
-import /src/helpers { estate_left_to }
+import ../../src/helpers { estate_left_to }
 
 port Mail {
   send() within 10h -> accepted
